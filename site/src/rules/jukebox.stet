@@ -1,0 +1,81 @@
+// A jukebox is a set of records, with arrows that say which may follow which.
+
+// Sunny wants to celebrate, and Misty wants to wallow.
+pub table Patron | title: Str | ending: Str {
+  sunny          | "Sunny"    | "cheerful"
+  misty          | "Misty"    | "heartbroken"
+}
+
+pub fn Patron.rival(self) -> Patron {
+  if self == :sunny { :misty } else { :sunny }
+}
+
+// There is one song for each mood in this range.
+pub const strongest_mood = 9
+pub type Mood = Int where -strongest_mood <= it <= strongest_mood
+
+// Records are known by their positions in the jukebox.
+pub data Arrow { from: Int, to: Int }
+
+// The picker chooses which of the exits plays next.
+pub data Record { mood: Mood, picker: Patron, exits: List<Int> }
+
+pub type Jukebox { pub readonly records: List<Record> }
+  claim @records.size >= 1
+  // Every record always keeps at least one exit, and every exit leads to a record.
+  claim every record in @records { record.exits.size >= 1 }
+  claim every record in @records {
+    every to in record.exits { 0 <= to < @records.size }
+  }
+
+// Gives none if there are no records, if one is a dead end, or if an arrow leads nowhere.
+pub fn Jukebox.of(take records: List<Record>) -> Jukebox? {
+  count = records.size
+  if count == 0 or records.any(record => record.exits.is_empty()) { return none }
+  if not records.all(record => record.exits.all(to => 0 <= to < count)) { return none }
+  Jukebox { records }
+}
+
+pub fn Jukebox.has(self, arrow: Arrow) -> Bool {
+  0 <= arrow.from < @records.size and @records[arrow.from].exits.has(arrow.to)
+}
+
+pub fn Jukebox.arrows(self) -> List<Arrow> {
+  claim every arrow: Arrow { result.has(arrow) == @has(arrow) }
+
+  List.filled_by(@records.size, from => from).flat_map(from => @arrows_from(from))
+}
+
+pub fn Jukebox.arrows_from(self, from: Int) -> List<Arrow> {
+  require 0 <= from < @records.size
+  claim every arrow: Arrow { result.has(arrow) == (@has(arrow) and arrow.from == from) }
+
+  @records[from].exits.map(to => Arrow { from, to })
+}
+
+// An arrow can be cut unless it's the last way out of its record.
+pub fn Jukebox.can_cut(self, arrow: Arrow) -> Bool {
+  @has(arrow) and @records[arrow.from].exits.any(to => to != arrow.to)
+}
+
+pub fn Jukebox.without(self, cut: Arrow) -> Jukebox {
+  require @can_cut(cut)
+  claim every arrow: Arrow { result.has(arrow) == (@has(arrow) and arrow != cut) }
+  claim result.records.size == @records.size
+  claim every i, record in @records {
+    result.records[i].mood == record.mood and result.records[i].picker == record.picker
+  }
+
+  var records = @records
+  records[cut.from].exits.retain(to => to != cut.to)
+  Jukebox { records }
+}
+
+// Turns every record over to its B-side, which sets Misty the puzzle that Sunny had.
+pub fn Jukebox.flipped(self) -> Jukebox {
+  Jukebox {
+    records: @records.map(record => {
+      Record { mood: -record.mood, picker: record.picker.rival(), exits: record.exits }
+    }),
+  }
+}
