@@ -1,0 +1,135 @@
+// Each patron may cut one arrow. Then they steer from record to record until one comes up again.
+import ./jukebox { Arrow, Jukebox, Patron }
+
+pub const first_record = 0
+const cut_turns = 2
+
+pub type Move = cut(Arrow) | pass | follow(Arrow)
+
+pub type Game {
+  // This has only the arrows that haven't been cut.
+  pub readonly jukebox: Frozen<Jukebox>,
+  // The opener has the first turn to cut.
+  pub readonly opener: Patron,
+  // There's an entry for each turn to cut that's been taken, which is none for a pass.
+  pub readonly cuts: List<Arrow?>,
+  pub readonly played: List<Int>,
+  // Once a record has come up again, this is where it first stands in `played`.
+  pub readonly loop_start: Int?,
+}
+  claim @cuts.size <= cut_turns
+  claim @played.size >= 1 and @played[0] == first_record
+  claim every id in @played { 0 <= id < @jukebox.records.size }
+  // Nothing plays until both patrons have had their turn to cut.
+  claim if @cuts.size < cut_turns { @played.size == 1 and @loop_start is none }
+  // An arrow that was cut stays cut.
+  claim every cut in @cuts {
+    if cut is some(arrow) { not @jukebox.has(arrow) }
+  }
+  // Play follows the arrows, and stops at the first record that comes up again.
+  claim every i in 1..@played.size { @jukebox.has(Arrow { from: @played[i - 1], to: @played[i] }) }
+  claim @played.all_distinct(id => id)
+  claim if @loop_start is some(start) {
+    0 <= start < @played.size
+      and @jukebox.has(Arrow { from: @played[@played.size - 1], to: @played[start] })
+  }
+
+pub fn Game.new(take jukebox: Jukebox, opener: Patron) -> Game {
+  Game { jukebox: Frozen.of(jukebox), opener, cuts: [], played: [first_record], loop_start: none }
+}
+
+pub fn Game.is_cutting(self) -> Bool { @cuts.size < cut_turns }
+pub fn Game.is_over(self) -> Bool { @loop_start is not none }
+pub fn Game.current(self) -> Int { @played[@played.size - 1] }
+
+pub fn Game.mover(self) -> Patron {
+  match @cuts.size {
+    0 => @opener
+    1 => @opener.rival()
+    else => @jukebox.records[@current()].picker
+  }
+}
+
+pub fn Game.allows(self, move: Move) -> Bool {
+  match move {
+    :pass => @is_cutting()
+    :cut(arrow) => @is_cutting() and @jukebox.can_cut(arrow)
+    :follow(arrow) =>
+      not @is_cutting() and not @is_over() and arrow.from == @current() and @jukebox.has(arrow)
+  }
+}
+
+pub fn Game.moves(self) -> List<Move> {
+  claim every move: Move { result.has(move) == @allows(move) }
+
+  // Nobody is ever stuck.
+  claim result.is_empty() == @is_over()
+
+  if @is_over() { return [] }
+  if not @is_cutting() {
+    return @jukebox.arrows_from(@current()).map(arrow => Move.follow(arrow))
+  }
+
+  cuttable = @jukebox.arrows().filter(arrow => @jukebox.can_cut(arrow))
+  [Move.pass] + cuttable.map(arrow => Move.cut(arrow))
+}
+
+pub fn Game.after(self, move: Move) -> Game {
+  require @allows(move)
+
+  // Every game ends.
+  claim 0 <= most_moves_left(result) < most_moves_left(self)
+
+  proof pigeonhole_in_range(@played, id => id, 0, @jukebox.records.size)
+  match move {
+    :pass => Game { ..self, cuts: @cuts + [none] }
+    :cut(arrow) => Game {
+      ..self,
+      jukebox: Frozen.of(@jukebox.without(arrow)),
+      cuts: @cuts + [some(arrow)],
+    }
+    :follow(arrow) => match @played.find(arrow.to) {
+      some(start) => Game { ..self, loop_start: start }
+      none => Game { ..self, played: @played + [arrow.to] }
+    }
+  }
+}
+
+pub spec fn most_moves_left(game: Game) -> Int {
+  if game.is_over() { return 0 }
+  (cut_turns - game.cuts.size) + (game.jukebox.records.size - game.played.size) + 1
+}
+
+// The records of the final loop, in order. It's empty until the game is over.
+pub fn Game.final_loop(self) -> List<Int> {
+  start = @loop_start else return []
+  @played[start..]
+}
+
+pub fn Game.total(self) -> Int { @final_loop().sum(id => Int(@jukebox.records[id].mood)) }
+
+// A total of exactly zero is nothing to celebrate, so it goes to Misty.
+pub fn Game.winner(self) -> Patron? {
+  claim (result is none) == (@loop_start is none)
+
+  // Only the records inside the final loop count, and their exact total decides.
+  claim if @loop_start is some(start) {
+    (result == Patron.sunny) == (@played[start..].sum(id => Int(@jukebox.records[id].mood)) > 0)
+  }
+
+  if not @is_over() { return none }
+  if @total() > 0 { :sunny } else { :misty }
+}
+
+// The loop begins at the record that came up again, and a new record never ends the game.
+pub proof fn a_repeat_ends_the_game(game: Game, arrow: Arrow) {
+  require game.allows(:follow(arrow))
+
+  spec next = game.after(:follow(arrow))
+  claim next.is_over() == game.played.has(arrow.to)
+  claim if next.is_over() {
+    next.played == game.played and next.final_loop().first() == arrow.to
+  } else {
+    next.played == game.played + [arrow.to]
+  }
+}
