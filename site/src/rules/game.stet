@@ -18,7 +18,7 @@ pub type Game {
   pub readonly loop_start: Int?,
 }
   claim @cuts.size <= cut_turns
-  claim @played.size >= 1 and @played[0] == first_record
+  claim 1 <= @played.size <= @jukebox.records.size and @played[0] == first_record
   claim every id in @played { 0 <= id < @jukebox.records.size }
   // Nothing plays until both patrons have had their turn to cut.
   claim if @cuts.size < cut_turns { @played.size == 1 and @loop_start is none }
@@ -80,7 +80,6 @@ pub fn Game.after(self, move: Move) -> Game {
   // Every game ends.
   claim 0 <= most_moves_left(result) < most_moves_left(self)
 
-  proof pigeonhole_in_range(@played, id => id, 0, @jukebox.records.size)
   match move {
     :pass => Game { ..self, cuts: @cuts + [none] }
     :cut(arrow) => Game {
@@ -90,7 +89,11 @@ pub fn Game.after(self, move: Move) -> Game {
     }
     :follow(arrow) => match @played.find(arrow.to) {
       some(start) => Game { ..self, loop_start: start }
-      none => Game { ..self, played: @played + [arrow.to] }
+      none => {
+        played = @played + [arrow.to]
+        proof pigeonhole_in_range(played, id => id, 0, @jukebox.records.size)
+        Game { ..self, played }
+      }
     }
   }
 }

@@ -14,6 +14,8 @@ pub fn Patron.rival(self) -> Patron {
 pub const strongest_mood = 9
 pub type Mood = Int where -strongest_mood <= it <= strongest_mood
 
+const most_records = 2 * strongest_mood + 1
+
 // Records are known by their positions in the jukebox.
 pub data Arrow { from: Int, to: Int }
 
@@ -21,17 +23,19 @@ pub data Arrow { from: Int, to: Int }
 pub data Record { mood: Mood, picker: Patron, exits: List<Int> }
 
 pub type Jukebox { pub readonly records: List<Record> }
-  claim @records.size >= 1
+  claim 1 <= @records.size <= most_records
   // Every record always keeps at least one exit, and every exit leads to a record.
   claim every record in @records { record.exits.size >= 1 }
   claim every record in @records {
     every to in record.exits { 0 <= to < @records.size }
   }
 
-// Gives none if there are no records, if one is a dead end, or if an arrow leads nowhere.
+// Gives none if there are no records or too many, if one is a dead end, or if an arrow leads
+// nowhere.
 pub fn Jukebox.of(take records: List<Record>) -> Jukebox? {
   count = records.size
-  if count == 0 or records.any(record => record.exits.is_empty()) { return none }
+  if count == 0 or count > most_records { return none }
+  if records.any(record => record.exits.is_empty()) { return none }
   if not records.all(record => record.exits.all(to => 0 <= to < count)) { return none }
   Jukebox { records }
 }

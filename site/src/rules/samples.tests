@@ -1,5 +1,6 @@
+import random
 import ./game { Game, Move }
-import ./jukebox { Arrow, Jukebox, Record }
+import ./jukebox { Arrow, Jukebox, Patron, Record }
 
 // Its loops are 0 1 (-2), 1 3 (+1), 2 3 (+4) and 0 2 3 1 (+2).
 pub fn diamond() -> Jukebox {
@@ -19,4 +20,17 @@ pub fn diamond_after(moves: [Move]) -> Game {
   var game = Game(diamond(), :sunny)
   for move in moves { game = game.after(move) }
   game
+}
+
+// Up to five records, with any arrows at all. Small moods make totals of zero common.
+pub fn tangle(seed: Int) -> Jukebox {
+  var rng = random.new(seed)
+  ids = List.filled_by(rng.between(1, 5), id => id)
+  records = ids.map(_ => {
+    picker: Patron = if rng.chance(0.5) { :sunny } else { :misty }
+    exit_count = rng.between(1, 3)
+    Record { mood: rng.between(-3, 3), picker, exits: rng.sample(ids, exit_count) }
+  })
+
+  Jukebox.of(records) else panic("every record was given an exit")
 }
