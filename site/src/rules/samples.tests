@@ -1,5 +1,6 @@
 import random
 import ./game { Game, Move }
+import ./history { History }
 import ./jukebox { Arrow, Jukebox, Patron, Record }
 
 // Its loops are 0 1 (-2), 1 3 (+1), 2 3 (+4) and 0 2 3 1 (+2).
@@ -33,4 +34,10 @@ pub fn tangle(seed: Int) -> Jukebox {
   })
 
   Jukebox.of(records) else panic("every record was given an exit")
+}
+
+pub fn diamond_history(moves: [Move]) -> History {
+  var history = History(Game(diamond(), :sunny))
+  for move in moves { expect history.play(move) }
+  history
 }

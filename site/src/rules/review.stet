@@ -1,0 +1,72 @@
+// Looks back over a finished game for the choice that made its ending unavoidable.
+import ./forecast { can_force_win, favorite, winning_moves }
+import ./game { Game, Move }
+import ./history { History }
+import ./jukebox { Patron }
+
+pub data Review {
+  winner: Patron,
+  // From this turn on, the loser couldn't avoid the ending without the winner's help.
+  deciding_turn: Int,
+  // If the deciding turn was the loser's slip, these are the moves that would have won instead.
+  better_moves: List<Move>,
+  // From this turn on, not even a slip by the winner could have changed who won.
+  sealing_turn: Int,
+}
+
+pub fn Review.of(history: History) -> Review? {
+  claim (result is none) == (not history.game().is_over() or history.moves.is_empty())
+  claim if result is some(review) {
+    history.game().winner() == review.winner
+      and decides(history, review.deciding_turn, review.winner)
+  }
+
+  claim if result is some(review) {
+    is_fair_advice(review, history.positions[review.deciding_turn])
+  }
+
+  winner = try history.game().winner()
+  if history.moves.is_empty() { return none }
+  turn = deciding_turn(history, winner)
+  before = history.positions[turn]
+  Review {
+    winner,
+    deciding_turn: turn,
+    better_moves: if favorite(before) == winner { [] } else { winning_moves(before) },
+    sealing_turn: history.positions.find_last_where(game => could_win(game, winner.rival())) else 0,
+  }
+}
+
+// The winner had a forced win at every point after this turn, and no earlier turn is like that.
+spec fn decides(history: History, turn: Int, winner: Patron) -> Bool {
+  0 <= turn < history.moves.size
+    and (turn == 0 or not can_force_win(history.positions[turn], winner))
+    and every later in turn + 1..history.positions.size {
+      can_force_win(history.positions[later], winner)
+    }
+}
+
+// Nobody is blamed unless they lost and could have won, and the moves held up to them really win.
+spec fn is_fair_advice(review: Review, before: Game) -> Bool {
+  if can_force_win(before, review.winner) { return review.better_moves.is_empty() }
+  loser = review.winner.rival()
+  before.mover() == loser
+    and not review.better_moves.is_empty()
+    and every move in review.better_moves {
+      before.allows(move) and can_force_win(before.after(move), loser)
+    }
+}
+
+fn deciding_turn(history: History, winner: Patron) -> Int {
+  require history.game().winner() == winner, not history.moves.is_empty()
+  claim decides(history, result, winner)
+
+  var turn = history.moves.size - 1
+  while turn > 0 and favorite(history.positions[turn]) == winner { turn -= 1 }
+  turn
+}
+
+// Whether any line of play at all ends in this patron's favor.
+fn could_win(game: Game, patron: Patron) -> Bool {
+  game.winner() == patron or game.moves().any(move => could_win(game.after(move), patron))
+}

@@ -1,0 +1,27 @@
+import ./samples { cut, diamond_history, follow }
+
+test "an unfinished game has no review" {
+  expect Review.of(diamond_history([:pass, :pass, follow(0, 1)])) is none
+}
+
+test "a win that never slipped goes back to the first cut" {
+  history = diamond_history([cut(0, 1), :pass, follow(0, 2), follow(2, 3), follow(3, 2)])
+  expect Review.of(history)
+    == Review { winner: :sunny, deciding_turn: 0, better_moves: [], sealing_turn: 0 }
+}
+
+test "a pass can be the slip, long before the ending is sealed" {
+  history = diamond_history([:pass, cut(0, 2), follow(0, 1), follow(1, 0)])
+  expect Review.of(history) == Review {
+    winner: :misty,
+    deciding_turn: 0,
+    better_moves: [cut(0, 1), cut(1, 0)],
+    sealing_turn: 3,
+  }
+}
+
+test "when the lead changes hands several times, the last slip decides" {
+  history = diamond_history([:pass, :pass, follow(0, 1), follow(1, 0)])
+  expect Review.of(history)
+    == Review { winner: :misty, deciding_turn: 2, better_moves: [follow(0, 2)], sealing_turn: 3 }
+}
