@@ -1,0 +1,45 @@
+import ../rules/forecast { winning_moves }
+import ../rules/samples { cut, diamond }
+import ../rules/jukebox { Arrow }
+import ./set_list { night, night_count }
+import ./shuffle { ShuffleNumber, deal }
+
+fn expect_playable(puzzle: Puzzle) {
+  slots = puzzle.rack.slots()
+  expect slots.size == puzzle.jukebox.records.size
+  expect puzzle.jukebox.arrows().all(arrow => slots[arrow.from].touches(slots[arrow.to]))
+  expect Set.of(puzzle.jukebox.records.map(record => record.mood)).size == slots.size
+  expect puzzle.is_fair()
+}
+
+test "a puzzle isn't fair if it can be won without a cut" {
+  rack = Rack { rows: [1, 2, 1] }
+  expect Puzzle { rack, jukebox: diamond() }.is_fair()
+  expect not Puzzle { rack, jukebox: diamond().without(Arrow { from: 1, to: 0 }) }.is_fair()
+}
+
+test "every night is playable" { expect_playable(night(each(1..=night_count)).puzzle) }
+
+test "every shuffle is playable" (number: ShuffleNumber) { expect_playable(deal(number)) }
+
+test "a shuffle's number decides its deal" {
+  expect deal(7) == deal(7)
+  expect deal(7) != deal(8)
+}
+
+// These answers came from a separate program, which was written to search for good nights.
+test "each night has just these winning cuts, from either side" {
+  opener = each(Patron.sunny, Patron.misty)
+  expect List.filled_by(night_count, i => winning_moves(night(i + 1).puzzle.opening(opener))) == [
+    [cut(0, 1), cut(1, 0)],
+    [cut(1, 2)],
+    [cut(2, 0), cut(5, 2)],
+    [cut(3, 5)],
+    [cut(2, 3)],
+    [cut(7, 9), cut(8, 9)],
+    [cut(3, 0)],
+    [cut(2, 1)],
+    [cut(2, 3), cut(3, 6)],
+    [cut(4, 3)],
+  ]
+}
