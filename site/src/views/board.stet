@@ -1,0 +1,37 @@
+// The drawing of the records and their arrows.
+import ../state/play
+import ./disc { Disc }
+import ./layout { Layout }
+import ./wire { Wire }
+
+const widest_phone = 640
+
+var is_upright = false
+
+task follow_window {
+  loop {
+    @is_upright = Window.size().0 <= widest_phone
+    await Window.wait_for(["resize"])
+  }
+}
+
+pub view Board() {
+  live layout = Layout.of(play.puzzle.rack, @is_upright)
+
+  <svg
+    class="board"
+    viewBox="0 0 {@layout.width} {@layout.height}"
+    role="group"
+    aria-label="Records"
+  >
+    <defs><path id="title-arc" d="M-45 0A45 45 0 0 1 45 0"/></defs>
+    uncut = play.puzzle.jukebox
+    for arrow in uncut.arrows() key (arrow.from, arrow.to) {
+      is_two_way = uncut.records[arrow.to].exits.has(arrow.from)
+      <Wire game={play.game} arrow={arrow} pose={@layout.pose(arrow, is_two_way)}/>
+    }
+    for id, center in @layout.centers key id {
+      <Disc game={play.game} id={id} center={center} is_upright={@is_upright}/>
+    }
+  </svg>
+}

@@ -1,0 +1,59 @@
+import test_tabs { css, open_tab }
+import ../steps { cut, pick }
+
+with test_tabs
+
+test "each record shows its song, its mood and who picks next" {
+  tab = open_tab("/")
+  expect tab.texts(css(".disc .song"))
+    == ["Cold Coffee", "Almost", "No Reply", "Confetti", "Top Down"]
+  expect tab.texts(css(".disc .mood")) == ["−4", "−1", "−6", "+8", "+5"]
+  expect List.filled_by(5, id => tab.count(css("#record-{id} .face.sunny"))) == [0, 1, 1, 0, 1]
+  expect tab.texts(css("#record-0 .sticker")) == ["START"]
+}
+
+test "an arrow lies between its records and points at the second" {
+  tab = open_tab("/")
+  expect tab.count(css(".wire")) == 9
+  expect tab.attribute(css("#record-1"), "transform") == "translate(202 84)"
+  expect tab.attribute(css("#record-2"), "transform") == "translate(320 288)"
+  expect tab.attribute(css("#record-4"), "transform") == "translate(556 288)"
+  expect tab.attribute(css("#arrow-1-2"), "transform") == "translate(261 186) rotate(60)"
+  expect tab.attribute(css("#arrow-2-4"), "transform") == "translate(438 310) rotate(0)"
+  expect tab.attribute(css("#arrow-4-2"), "transform") == "translate(438 266) rotate(180)"
+}
+
+test "a record's last exit can't be cut, and the page says why" {
+  tab = open_tab("/")
+  cut(tab, 0, 1)
+  cut(tab, 0, 2)
+  expect tab.is_visible("That’s the only way out of Cold Coffee, so it has to stay.")
+  expect tab.name_of(css(".wire.cut")) == "Cold Coffee → Almost, which is cut"
+  expect tab.is_visible("Misty, cut one arrow")
+}
+
+test "play can't follow an arrow that's cut or missing" {
+  tab = open_tab("/")
+  cut(tab, 0, 1)
+  tab.click("Cut nothing")
+  pick(tab, [1, 4])
+  expect tab.is_visible("Now playing: Cold Coffee")
+  expect tab.texts(css(".disc.choice .song")) == ["No Reply"]
+}
+
+test "the buttons say what each pick leads to, and the board then lights only the loop" {
+  tab = open_tab("/")
+  tab.click("Cut nothing")
+  tab.click("Cut nothing")
+  expect tab.texts(css(".strip")) == ["Almost −1 Sunny picks next", "No Reply −6 Sunny picks next"]
+  pick(tab, [2, 4])
+  expect tab.texts(css(".strip"))
+    == ["No Reply −6 Ends it: the loop is −1", "Confetti +8 Misty picks next"]
+  tab.click(css(".strip", showing: "No Reply"))
+  expect tab.is_visible("Misty wins")
+  expect tab.is_visible("The loop adds up to −1, so the medley is heartbroken.")
+  expect tab.texts(css(".disc.looped .song")) == ["No Reply", "Top Down"]
+  expect tab.count(css(".wire.looped")) == 2
+  expect tab.name_of(css(".wire.traveled")) == "Cold Coffee → No Reply"
+  expect tab.texts(css(".sticker")) == ["START", "2", "3"]
+}

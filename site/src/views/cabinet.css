@@ -1,0 +1,42 @@
+/* The bands of the arch are a border and its shadows, so they follow any size of window. */
+.cabinet {
+  --glow: var(--tone);
+  --arch: 50% 50% 1rem 1rem / 9rem 9rem 1rem 1rem;
+  padding: 7px;
+  border: 6px solid var(--glow);
+  border-radius: var(--arch);
+  background: #35141f;
+  box-shadow:
+    0 0 0 5px #35141f,
+    0 0 0 7px #a98a5e,
+    0 0 4rem color-mix(in srgb, var(--glow) 38%, transparent),
+    inset 0 0 10px var(--glow);
+  transition: border-color .6s, box-shadow .6s;
+}
+
+.glass {
+  position: relative;
+  isolation: isolate;
+  overflow: hidden;
+  border: 3px solid var(--neon);
+  border-radius: 50% 50% .4rem .4rem / 8.2rem 8.2rem .4rem .4rem;
+  background: radial-gradient(ellipse at 50% 45%, #382647, #1b1224 75%);
+  box-shadow: inset 0 0 1.2rem #ff6b9455;
+}
+
+.marquee { min-height: 6.5rem; padding: 1rem 1rem 0; text-align: center }
+.marquee p { margin: 0; color: var(--muted-foreground) }
+
+h2 {
+  margin: 0;
+  color: var(--glow);
+  font: italic 700 1.75rem/1.35 var(--font-heading);
+  text-shadow: 0 0 1rem color-mix(in srgb, var(--glow) 55%, transparent);
+}
+
+@media (max-width: 640px) {
+  .cabinet { --arch: 50% 50% 1rem 1rem / 4.5rem 4.5rem 1rem 1rem; padding: 3px; border-width: 4px }
+  .glass { border-width: 2px; border-radius: 50% 50% .6rem .6rem / 4.1rem 4.1rem .6rem .6rem }
+  .marquee { min-height: 6.75rem; font-size: .85rem }
+  h2 { font-size: 1.3rem }
+}

@@ -1,0 +1,73 @@
+// One record on the board.
+import ../rules/game { Game, Move }
+import ../rules/jukebox { Arrow }
+import ../state/play
+import ./faces { Face }
+import ./layout { Point }
+import ./words { signed, title, tone }
+
+type Standing = waiting | played | current | looped | left_out
+
+fn standing(game: Game, id: Int) -> Standing {
+  if game.is_over() {
+    return if game.final_loop().has(id) { :looped } else { :left_out }
+  }
+
+  if game.current() == id { :current } else if game.played.has(id) { :played } else { :waiting }
+}
+
+pub view Disc(game: Game, id: Int, center: Point, is_upright: Bool) {
+  live record = game.jukebox.records[id]
+  live move = Move.follow(Arrow { from: game.current(), to: id })
+  live is_choice = play.can_make(@move)
+  live description =
+    "{title(game, id)}, mood {signed(@record.mood)}, {@record.picker.title} picks next"
+
+  fn press() { play.make(@move) }
+
+  <g
+    id="record-{id}"
+    class="disc {standing(game, id).name}"
+    class.choice={@is_choice}
+    transform="translate({center.x} {center.y})"
+    role="button"
+    tabindex="0"
+    aria-label={@description}
+    on.click={press()}
+    on.keydown.enter={press()}
+    on.keydown.space.prevent={press()}
+  >
+    <circle class="halo" r="72"/>
+    <Vinyl/>
+    <Face patron={@record.picker}/>
+    <text class="song">
+      <textPath href="#title-arc" startOffset="50%">{title(game, id)}</textPath>
+    </text>
+    <text class="mood {tone(@record.mood)}" y="57">{signed(@record.mood)}</text>
+    if game.played.find(id) is some(place) { <Sticker place={place} is_upright={is_upright}/> }
+  </g>
+}
+
+view Vinyl() {
+  <g class="vinyl">
+    <circle class="wax" r="66"/>
+    for radius in [38, 45, 52, 59] { <circle class="groove" r={radius}/> }
+    <path class="sheen" d="M0 0L52 -39A65 65 0 0 1 65 -3zM0 0L-52 39A65 65 0 0 1 -65 3z"/>
+    <circle class="label" r="31"/>
+  </g>
+}
+
+// Shows where the record came in the night's order, on a side that no arrow reaches.
+view Sticker(place: Int, is_upright: Bool) {
+  if place == 0 {
+    <g class="sticker" transform="rotate({if is_upright { 0 } else { -90 }}) translate(0 -72)">
+      <rect x="-29" y="-10" width="58" height="20" rx="10"/>
+      <text y="4.5">"START"</text>
+    </g>
+  } else {
+    <g class="sticker" transform={if is_upright { "translate(-72 0)" } else { "translate(0 -72)" }}>
+      <rect x="-12" y="-10" width="24" height="20" rx="10"/>
+      <text y="4.5">"{place + 1}"</text>
+    </g>
+  }
+}

@@ -1,0 +1,69 @@
+// One arrow on the board.
+import widgets/toasts
+import ../rules/game { Game }
+import ../rules/history { History }
+import ../rules/jukebox { Arrow }
+import ../state/play
+import ./layout { Pose }
+import ./words { route, title }
+
+type Standing = idle | cuttable | choice | traveled | looped | left_out | cut
+
+fn standing(history: History, arrow: Arrow, is_persons_turn: Bool) -> Standing {
+  game = history.game()
+  if history.moves.has(:cut(arrow)) { return :cut }
+  if history.moves.has(:follow(arrow)) {
+    return if game.final_loop().has(arrow.from) { :looped } else { :traveled }
+  }
+
+  if is_persons_turn and game.allows(:cut(arrow)) { return :cuttable }
+  if is_persons_turn and game.allows(:follow(arrow)) { return :choice }
+  if game.is_over() { :left_out } else { :idle }
+}
+
+pub view Wire(game: Game, arrow: Arrow, pose: Pose) {
+  live look = standing(play.history, arrow, play.is_persons_turn)
+  live label = match @look {
+    :cuttable => "Cut {route(game, arrow)}"
+    :cut => "{route(game, arrow)}, which is cut"
+    else => route(game, arrow)
+  }
+
+  fn press() {
+    match @look {
+      :cuttable => play.make(:cut(arrow))
+      :choice => play.make(:follow(arrow))
+      :idle if play.can_make(:pass) =>
+        toasts.show("That’s the only way out of {title(game, arrow.from)}, so it has to stay.")
+      else => {}
+    }
+  }
+
+  <g
+    id="arrow-{arrow.from}-{arrow.to}"
+    class="wire {@look.name}"
+    transform="translate({pose.x} {pose.y}) rotate({pose.degrees})"
+    role={if @look is :cuttable | :choice { "button" } else { "img" }}
+    tabindex={if @look == :cuttable { 0 } else { -1 }}
+    aria-label={@label}
+    on.click={press()}
+    on.keydown.enter={press()}
+    on.keydown.space.prevent={press()}
+  >
+    <rect class="reach" x="-48" y="-21" width="96" height="42" rx="21"/>
+    if @look == :cut {
+      <path class="shaft" d="M-37 0H-20M20 0H37M27 -10L38 0L27 10"/>
+    } else {
+      <path class="shaft" d="M-37 0H37M25 -11L38 0L25 11"/>
+    }
+    if @look is :cut | :cuttable { <Scissors/> }
+  </g>
+}
+
+view Scissors() {
+  <g class="scissors">
+    <path d="M-5 6L8 -16M5 6L-8 -16"/>
+    <circle cx="-7" cy="11" r="5"/>
+    <circle cx="7" cy="11" r="5"/>
+  </g>
+}
