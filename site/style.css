@@ -41,6 +41,19 @@ h1 {
 }
 
 main { display: grid; grid-template-columns: minmax(0, 1fr) 21.5rem; gap: 2rem; align-items: start }
+aside { display: grid; gap: .75rem }
+
+.panel {
+  display: grid;
+  gap: .6rem;
+  padding: .85rem;
+  border: 1px solid var(--hairline);
+  border-radius: .9rem;
+  background: var(--panel);
+}
+
+.panel > * { margin: 0 }
+.panel h2 { font: italic 700 1.2rem/1.2 var(--font-heading) }
 
 @media (max-width: 1000px) {
   main { grid-template-columns: minmax(0, 1fr) }

@@ -1,5 +1,7 @@
 import widgets/toasts
+import ./views/booth { Booth }
 import ./views/cabinet { Cabinet }
+import ./views/controls { Controls }
 
 view Page() {
   <div class="room dark">
@@ -11,6 +13,10 @@ view Page() {
     </header>
     <main>
       <Cabinet/>
+      <aside>
+        <Controls/>
+        <Booth/>
+      </aside>
     </main>
     <toasts.ToastList/>
   </div>

@@ -5,7 +5,13 @@
 //   2  No Reply     −6  Sunny picks 3 or 4
 //   3  Confetti     +8  Misty picks 1
 //   4  Top Down     +5  Sunny picks 2 or 3
-import test_tabs { BrowserTab, css }
+import test_tabs { BrowserTab, css, open_tab }
+
+pub fn open_with_friend() -> BrowserTab {
+  tab = open_tab("/")
+  tab.type("Opponent", "A friend, on this device")
+  tab
+}
 
 pub fn cut(tab: BrowserTab, from: Int, to: Int) { tab.click(css("#arrow-{from}-{to}")) }
 

@@ -6,6 +6,13 @@ const cut_turns = 2
 
 pub type Move = cut(Arrow) | pass | follow(Arrow)
 
+pub fn Move.arrow(self) -> Arrow? {
+  match self {
+    :cut(arrow) | :follow(arrow) => arrow
+    :pass => none
+  }
+}
+
 pub type Game {
   // This has only the arrows that haven't been cut.
   pub readonly jukebox: Frozen<Jukebox>,

@@ -1,10 +1,13 @@
 // A jukebox is a set of records, with arrows that say which may follow which.
+import json { Json }
 
 // Sunny wants to celebrate, and Misty wants to wallow.
 pub table Patron | title: Str | ending: Str {
   sunny          | "Sunny"    | "cheerful"
   misty          | "Misty"    | "heartbroken"
 }
+
+pub Patron is Json
 
 pub fn Patron.rival(self) -> Patron {
   if self == :sunny { :misty } else { :sunny }

@@ -1,18 +1,74 @@
 // The game that's on the jukebox.
+import random
 import ../puzzles/set_list { night }
+import ../rules/forecast { winning_moves }
 import ../rules/game { Move }
 import ../rules/history { History }
+import ../rules/jukebox { Patron }
+import ../rules/opponent
+import ./saved { Seats }
 
+// This is about as long as a phrase, so that each record is heard.
+const thinking_time = 1800ms
+
+// A game keeps its own copy of the seats, so that a change in another tab can't disturb it.
+pub var seats = saved.seats
 pub var puzzle = night(1).puzzle
-pub var history = History(night(1).puzzle.opening(:sunny))
+pub var history = History(@puzzle.opening(@seats.side))
+var is_hinting = false
 
 pub live game = @history.game()
-pub live is_persons_turn = not @game.is_over()
+
+// The patrons whom a person plays.
+live people: List<Patron> = if @seats.rival == :friend { Patron.all } else { [@seats.side] }
+pub live is_persons_turn = not @game.is_over() and @people.has(@game.mover())
+pub live can_undo = @history.last_choice_by(@people) is not none
+
+// It's none until it's asked for, and empty if no move wins.
+pub live hint: List<Move>? = if @is_hinting { winning_moves(@game) } else { none }
 
 pub fn can_make(move: Move) -> Bool { @is_persons_turn and @game.allows(move) }
 
 pub fn make(move: Move) {
-  if @is_persons_turn { _ = @history.play(move) }
+  if @is_persons_turn { advance(move) }
 }
 
-pub fn start_over() { @history.rewind(0) }
+fn advance(move: Move) {
+  if not @history.play(move) { return }
+  @is_hinting = false
+}
+
+task answer {
+  run while not @is_persons_turn and not @game.is_over()
+  restart on @history
+
+  await sleep(thinking_time)
+  strength = @seats.rival.strength else return
+  var rng = random.new(Random.below(Int.max_value()))
+  advance(opponent.choose(@game, strength, edit rng))
+}
+
+pub fn show_hint() {
+  if @is_persons_turn { @is_hinting = true }
+}
+
+pub fn undo() {
+  if @history.last_choice_by(@people) is some(turn) { rewind(turn) }
+}
+
+pub fn rewind(turn: Int) {
+  @history.rewind(turn)
+  @is_hinting = false
+}
+
+pub fn start_over() {
+  @history = History(@puzzle.opening(@seats.side))
+  @is_hinting = false
+}
+
+pub fn change_seats(chosen: Seats) {
+  if chosen == @seats { return }
+  @seats = chosen
+  saved.keep_seats(chosen)
+  start_over()
+}

@@ -1,10 +1,10 @@
-import test_tabs { css, open_tab }
-import ../steps { cut, pick }
+import test_tabs { css }
+import ../steps { cut, open_with_friend, pick }
 
 with test_tabs
 
 test "each record shows its song, its mood and who picks next" {
-  tab = open_tab("/")
+  tab = open_with_friend()
   expect tab.texts(css(".disc .song"))
     == ["Cold Coffee", "Almost", "No Reply", "Confetti", "Top Down"]
   expect tab.texts(css(".disc .mood")) == ["−4", "−1", "−6", "+8", "+5"]
@@ -13,7 +13,7 @@ test "each record shows its song, its mood and who picks next" {
 }
 
 test "an arrow lies between its records and points at the second" {
-  tab = open_tab("/")
+  tab = open_with_friend()
   expect tab.count(css(".wire")) == 9
   expect tab.attribute(css("#record-1"), "transform") == "translate(202 84)"
   expect tab.attribute(css("#record-2"), "transform") == "translate(320 288)"
@@ -24,7 +24,7 @@ test "an arrow lies between its records and points at the second" {
 }
 
 test "a record's last exit can't be cut, and the page says why" {
-  tab = open_tab("/")
+  tab = open_with_friend()
   cut(tab, 0, 1)
   cut(tab, 0, 2)
   expect tab.is_visible("That’s the only way out of Cold Coffee, so it has to stay.")
@@ -33,7 +33,7 @@ test "a record's last exit can't be cut, and the page says why" {
 }
 
 test "play can't follow an arrow that's cut or missing" {
-  tab = open_tab("/")
+  tab = open_with_friend()
   cut(tab, 0, 1)
   tab.click("Cut nothing")
   pick(tab, [1, 4])
@@ -42,7 +42,7 @@ test "play can't follow an arrow that's cut or missing" {
 }
 
 test "the buttons say what each pick leads to, and the board then lights only the loop" {
-  tab = open_tab("/")
+  tab = open_with_friend()
   tab.click("Cut nothing")
   tab.click("Cut nothing")
   expect tab.texts(css(".strip")) == ["Almost −1 Sunny picks next", "No Reply −6 Sunny picks next"]

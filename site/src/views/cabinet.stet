@@ -3,7 +3,7 @@ import ../rules/game { Game }
 import ../state/play
 import ./board { Board }
 import ./tray { Tray }
-import ./words { signed, title }
+import ./words { advice, signed, title }
 
 pub view Cabinet() {
   live lit_for = play.game.winner() else play.game.mover()
@@ -11,7 +11,7 @@ pub view Cabinet() {
   <section class="cabinet {@lit_for.name}" aria-label="Jukebox">
     <div class="glass">
       <div class="marquee">
-        <div role="status"><Prompt game={play.game}/></div>
+        <div role="status"><h2>{headline(play.game)}</h2><p>{detail(play.game)}</p></div>
       </div>
       <Board/>
       <Tray/>
@@ -19,17 +19,27 @@ pub view Cabinet() {
   </section>
 }
 
-view Prompt(game: Game) {
+fn headline(game: Game) -> Text {
+  if game.winner() is some(winner) { return "{winner.title} wins" }
   mover = game.mover().title
+  if not play.is_persons_turn { return "{mover} is choosing…" }
+  if game.is_cutting() { "{mover}, cut one arrow" } else { "{mover}, pick a record" }
+}
 
+fn detail(game: Game) -> Text {
   if game.winner() is some(winner) {
-    <h2>"{winner.title} wins"</h2>
-    <p>"The loop adds up to {signed(game.total())}, so the medley is {winner.ending}."</p>
-  } else if game.is_cutting() {
-    <h2>"{mover}, cut one arrow"</h2>
-    <p>"Pick a bright one. Every record has to keep a way out."</p>
-  } else {
-    <h2>"{mover}, pick the next record"</h2>
-    <p>"Now playing: {title(game, game.current())}"</p>
+    return "The loop adds up to {signed(game.total())}, so the medley is {winner.ending}."
   }
+
+  if play.hint is some(moves) {
+    if moves.is_empty() {
+      return "Nothing wins from here unless {game.mover().rival().title} slips."
+    }
+
+    return "To win, {advice(game, moves)}."
+  }
+
+  if not game.is_cutting() { return "Now playing: {title(game, game.current())}" }
+  if not play.is_persons_turn { return "{game.mover().title} may cut an arrow too." }
+  "Press a bright arrow to close off a loop that you fear."
 }

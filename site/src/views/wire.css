@@ -3,6 +3,7 @@
 .shaft { stroke-width: 4 }
 .scissors { stroke: var(--neon); stroke-width: 2.8 }
 .reach { fill: transparent; stroke-width: 2.5 }
+.advised .reach { fill: #6df0b022; stroke: var(--advice); stroke-dasharray: 7 5 }
 .wire:focus-visible .reach { stroke: var(--neon) }
 
 .cuttable, .choice { cursor: pointer }

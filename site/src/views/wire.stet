@@ -23,6 +23,7 @@ fn standing(history: History, arrow: Arrow, is_persons_turn: Bool) -> Standing {
 
 pub view Wire(game: Game, arrow: Arrow, pose: Pose) {
   live look = standing(play.history, arrow, play.is_persons_turn)
+  live is_advised = play.hint is some(moves) and moves.any(move => move.arrow() == arrow)
   live label = match @look {
     :cuttable => "Cut {route(game, arrow)}"
     :cut => "{route(game, arrow)}, which is cut"
@@ -42,6 +43,7 @@ pub view Wire(game: Game, arrow: Arrow, pose: Pose) {
   <g
     id="arrow-{arrow.from}-{arrow.to}"
     class="wire {@look.name}"
+    class.advised={@is_advised}
     transform="translate({pose.x} {pose.y}) rotate({pose.degrees})"
     role={if @look is :cuttable | :choice { "button" } else { "img" }}
     tabindex={if @look == :cuttable { 0 } else { -1 }}

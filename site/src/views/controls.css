@@ -1,0 +1,2 @@
+.controls { display: flex; gap: .5rem }
+button { flex: auto }
