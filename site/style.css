@@ -33,6 +33,7 @@ body {
 }
 
 .room > header p { margin: 0 }
+.room > header nav { display: flex; flex: none; gap: .25rem }
 
 h1 {
   color: #ffe9f0;

@@ -6,6 +6,15 @@
 //   3  Confetti     +8  Misty picks 1
 //   4  Top Down     +5  Sunny picks 2 or 3
 import test_tabs { BrowserTab, css, open_tab }
+import ./music/score { Bar }
+import ./music/speaker { Speaker }
+
+pub data SilentSpeaker {}
+
+pub SilentSpeaker is Speaker {
+  fn queue(self, _bar: Bar) {}
+  fn hush(self) {}
+}
 
 pub fn open_with_friend() -> BrowserTab {
   tab = open_tab("/")

@@ -1,5 +1,6 @@
 // The game that's on the jukebox.
 import random
+import ../music/score
 import ../puzzles/set_list { night }
 import ../rules/forecast { winning_moves }
 import ../rules/game { Move }
@@ -7,6 +8,7 @@ import ../rules/history { History }
 import ../rules/jukebox { Patron }
 import ../rules/opponent
 import ./saved { Seats }
+import ./sound
 
 // This is about as long as a phrase, so that each record is heard.
 const thinking_time = 1800ms
@@ -36,7 +38,14 @@ pub fn make(move: Move) {
 fn advance(move: Move) {
   if not @history.play(move) { return }
   @is_hinting = false
+  if not @game.is_cutting() and not @game.is_over() {
+    listen_to(@game.current())
+  } else if move is :cut(_) {
+    sound.play_now(score.snip())
+  }
 }
+
+pub fn listen_to(id: Int) { sound.play_now(score.phrase(@game.jukebox.records[id].mood)) }
 
 task answer {
   run while not @is_persons_turn and not @game.is_over()
@@ -59,11 +68,13 @@ pub fn undo() {
 pub fn rewind(turn: Int) {
   @history.rewind(turn)
   @is_hinting = false
+  sound.hush()
 }
 
 pub fn start_over() {
   @history = History(@puzzle.opening(@seats.side))
   @is_hinting = false
+  sound.hush()
 }
 
 pub fn change_seats(chosen: Seats) {

@@ -1,7 +1,8 @@
 import test_tabs { css, open_tab, wait }
-import ../steps { cut, open_with_friend, pick }
+import ../music/speaker { Speaker }
+import ../steps { SilentSpeaker, cut, open_with_friend, pick }
 
-with test_tabs
+with test_tabs, Speaker = SilentSpeaker {}
 
 test "nobody can move for the opponent, which answers just once" {
   tab = open_tab("/")

@@ -1,7 +1,8 @@
 import test_tabs { css }
-import ../steps { cut, open_with_friend, pick }
+import ../music/speaker { Speaker }
+import ../steps { SilentSpeaker, cut, open_with_friend, pick }
 
-with test_tabs
+with test_tabs, Speaker = SilentSpeaker {}
 
 test "each record shows its song, its mood and who picks next" {
   tab = open_with_friend()

@@ -18,6 +18,7 @@ text { text-anchor: middle; font-weight: 700 }
   stroke-dasharray: none;
   filter: drop-shadow(0 0 8px var(--glow));
 }
+.sounding .halo { stroke: var(--paper); stroke-width: 8; filter: drop-shadow(0 0 14px var(--glow)) }
 .disc:focus-visible .halo { stroke: var(--neon); stroke-width: 7 }
 
 .sticker rect { fill: var(--paper) }
@@ -25,7 +26,7 @@ text { text-anchor: middle; font-weight: 700 }
 
 @media (prefers-reduced-motion: no-preference) {
   /* That's 45 turns a minute. */
-  .current .vinyl { animation: spin 1.333s linear infinite }
+  :is(.current, .sounding) .vinyl { animation: spin 1.333s linear infinite }
 }
 
 @keyframes spin { to { rotate: 1turn } }

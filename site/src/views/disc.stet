@@ -1,6 +1,7 @@
 // One record on the board.
 import ../rules/game { Game, Move }
 import ../rules/jukebox { Arrow }
+import ../state/medley
 import ../state/play
 import ./faces { Face }
 import ./layout { Point }
@@ -23,11 +24,18 @@ pub view Disc(game: Game, id: Int, center: Point, is_upright: Bool) {
   live description =
     "{title(game, id)}, mood {signed(@record.mood)}, {@record.picker.title} picks next"
 
-  fn press() { play.make(@move) }
+  fn press() {
+    if play.can_make(@move) {
+      play.make(@move)
+    } else if not medley.is_playing {
+      play.listen_to(id)
+    }
+  }
 
   <g
     id="record-{id}"
     class="disc {standing(game, id).name}"
+    class.sounding={medley.record == id}
     class.choice={@is_choice}
     transform="translate({center.x} {center.y})"
     role="button"

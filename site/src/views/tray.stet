@@ -1,6 +1,8 @@
 // The jukebox's buttons, which offer whatever can be done now.
+import icons { Icon }
 import ../rules/game { Game }
 import ../rules/jukebox { Arrow }
+import ../state/medley
 import ../state/play
 import ./words { signed, title, tone }
 
@@ -8,6 +10,13 @@ pub view Tray() {
   <div class="tray" tabindex="-1">
     game = play.game
     if game.is_over() {
+      <button on.click={medley.toggle()}>
+        if medley.is_playing {
+          <Icon name={icons.pause}/>"Pause medley"
+        } else {
+          <Icon name={icons.play}/>"Play medley"
+        }
+      </button>
       <button class="primary" on.click={play.start_over()}>"Play again"</button>
     } else if game.is_cutting() {
       <button disabled={not play.is_persons_turn} on.click={play.make(:pass)}>"Cut nothing"</button>

@@ -1,0 +1,65 @@
+import test_tabs { BrowserTab, css, wait }
+import ../music/score { Bar, medley_bar, phrase, snip }
+import ../music/speaker { Speaker }
+import ../steps { SilentSpeaker, cut, open_with_friend, pick }
+
+with test_tabs, Speaker = SilentSpeaker {}
+
+fn heard() -> List<Bar> { Speaker.queue.calls.map(call => call.args.bar) }
+
+// The loop is No Reply, Confetti and Almost. Five bars are heard before its medley.
+fn win_as_sunny() -> BrowserTab {
+  tab = open_with_friend()
+  cut(tab, 0, 1)
+  tab.click("Cut nothing")
+  pick(tab, [2, 3, 1, 2])
+  tab
+}
+
+test "each record is heard as it comes up" {
+  _ = win_as_sunny()
+  expect heard()[..5] == [snip(), phrase(-4), phrase(-6), phrase(8), phrase(-1)]
+}
+
+test "pressing a record that can't be picked plays its phrase" {
+  pick(open_with_friend(), [4])
+  expect heard() == [phrase(5)]
+}
+
+test "the medley goes round only the loop, and lights the record that it's playing" {
+  tab = win_as_sunny()
+  wait(100ms)
+  for number, song in ["No Reply", "Confetti", "Almost", "No Reply"] {
+    expect tab.texts(css(".sounding .song")) == [song]
+    expect heard()[5 + number..] == [medley_bar([-6, 8, -1], :sunny, number)]
+    wait(1600ms)
+  }
+}
+
+test "the medley stops at once when it's asked to, or when its game is left" {
+  tab = win_as_sunny()
+  hushes = Speaker.hush.calls.size
+  tab.click(each("Pause medley", "Turn sound off", "Undo", "Start over", "Play as Misty"))
+  expect Speaker.hush.calls.size > hushes
+  wait(1m)
+  expect heard().size == 6
+}
+
+test "a new ending gets its own medley, from the top, even after a pause" {
+  tab = win_as_sunny()
+  wait(2s)
+  tab.click("Pause medley")
+  tab.click("Undo")
+  pick(tab, [0])
+  expect heard().last() == medley_bar([-4, -6, 8, -1], :misty, 0)
+}
+
+test "the sound stays off after a reload, until it's turned on" {
+  tab = open_with_friend()
+  tab.click("Turn sound off")
+  tab.reload()
+  pick(tab, [4])
+  tab.click("Turn sound on")
+  pick(tab, [3])
+  expect heard() == [phrase(8)]
+}
