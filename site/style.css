@@ -44,6 +44,9 @@ h1 {
 main { display: grid; grid-template-columns: minmax(0, 1fr) 21.5rem; gap: 2rem; align-items: start }
 aside { display: grid; gap: .75rem }
 
+/* The turns belong next to the verdict that refers to them. */
+.verdict + .booth { order: 1 }
+
 .panel {
   display: grid;
   gap: .6rem;

@@ -2,10 +2,13 @@ import icons { Icon }
 import widgets/toasts
 import widgets/tooltips
 import ./music/speaker { Speaker, WebSpeaker }
+import ./state/play
 import ./state/sound
 import ./views/booth { Booth }
 import ./views/cabinet { Cabinet }
 import ./views/controls { Controls }
+import ./views/story { Story }
+import ./views/verdict { Verdict }
 
 with Speaker = WebSpeaker {}
 
@@ -24,7 +27,11 @@ view Page() {
       <Cabinet/>
       <aside>
         <Controls/>
+        if play.review is some(review) { <Verdict history={play.history} review={review}/> }
         <Booth/>
+        if not play.history.moves.is_empty() {
+          <Story history={play.history} review={play.review}/>
+        }
       </aside>
     </main>
     <toasts.ToastList/>

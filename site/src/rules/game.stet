@@ -2,7 +2,7 @@
 import ./jukebox { Arrow, Jukebox, Patron }
 
 pub const first_record = 0
-const cut_turns = 2
+pub const cut_turns = 2
 
 pub type Move = cut(Arrow) | pass | follow(Arrow)
 

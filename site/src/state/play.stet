@@ -7,6 +7,7 @@ import ../rules/game { Move }
 import ../rules/history { History }
 import ../rules/jukebox { Patron }
 import ../rules/opponent
+import ../rules/review { Review }
 import ./saved { Seats }
 import ./sound
 
@@ -26,8 +27,15 @@ live people: List<Patron> = if @seats.rival == :friend { Patron.all } else { [@s
 pub live is_persons_turn = not @game.is_over() and @people.has(@game.mover())
 pub live can_undo = @history.last_choice_by(@people) is not none
 
+pub live review = Review.of(@history)
+
 // It's none until it's asked for, and empty if no move wins.
-pub live hint: List<Move>? = if @is_hinting { winning_moves(@game) } else { none }
+pub live hint: List<Move>? = if @is_hinting { advised_moves() } else { none }
+
+// Once the game is over, the advice is about the turn that decided it.
+fn advised_moves() -> List<Move> {
+  if @review is some(review) { review.better_moves } else { winning_moves(@game) }
+}
 
 pub fn can_make(move: Move) -> Bool { @is_persons_turn and @game.allows(move) }
 
@@ -58,7 +66,7 @@ task answer {
 }
 
 pub fn show_hint() {
-  if @is_persons_turn { @is_hinting = true }
+  if @is_persons_turn or @game.is_over() { @is_hinting = true }
 }
 
 pub fn undo() {

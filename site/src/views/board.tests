@@ -56,5 +56,5 @@ test "the buttons say what each pick leads to, and the board then lights only th
   expect tab.texts(css(".disc.looped .song")) == ["No Reply", "Top Down"]
   expect tab.count(css(".wire.looped")) == 2
   expect tab.name_of(css(".wire.traveled")) == "Cold Coffee → No Reply"
-  expect tab.texts(css(".sticker")) == ["START", "2", "3"]
+  expect tab.texts(css(".sticker")) == ["START", "3", "4"]
 }

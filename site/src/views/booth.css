@@ -31,4 +31,5 @@
   font-weight: 700;
 }
 
-label { grid-template-columns: auto 1fr; gap: .75rem; align-items: center }
+label { display: flex; gap: .75rem; align-items: center }
+select { flex: 1; min-width: 0 }

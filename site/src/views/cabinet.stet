@@ -1,8 +1,10 @@
 // The jukebox itself. Its lights take the color of whoever is to move, and at last of the winner.
 import ../rules/game { Game }
+import ../state/medley
 import ../state/play
 import ./board { Board }
 import ./tray { Tray }
+import ./weather { Weather }
 import ./words { advice, signed, title }
 
 pub view Cabinet() {
@@ -14,6 +16,7 @@ pub view Cabinet() {
         <div role="status"><h2>{headline(play.game)}</h2><p>{detail(play.game)}</p></div>
       </div>
       <Board/>
+      if medley.is_playing { <Weather winner={@lit_for}/> }
       <Tray/>
     </div>
   </section>

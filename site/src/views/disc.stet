@@ -1,5 +1,5 @@
 // One record on the board.
-import ../rules/game { Game, Move }
+import ../rules/game { Game, Move, cut_turns }
 import ../rules/jukebox { Arrow }
 import ../state/medley
 import ../state/play
@@ -65,7 +65,7 @@ view Vinyl() {
   </g>
 }
 
-// Shows where the record came in the night's order, on a side that no arrow reaches.
+// Shows the turn on which the record was picked, on a side that no arrow reaches.
 view Sticker(place: Int, is_upright: Bool) {
   if place == 0 {
     <g class="sticker" transform="rotate({if is_upright { 0 } else { -90 }}) translate(0 -72)">
@@ -75,7 +75,7 @@ view Sticker(place: Int, is_upright: Bool) {
   } else {
     <g class="sticker" transform={if is_upright { "translate(-72 0)" } else { "translate(0 -72)" }}>
       <rect x="-12" y="-10" width="24" height="20" rx="10"/>
-      <text y="4.5">"{place + 1}"</text>
+      <text y="4.5">"{cut_turns + place}"</text>
     </g>
   }
 }

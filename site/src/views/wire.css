@@ -2,6 +2,7 @@
 .shaft, .scissors { fill: none; stroke: currentColor; stroke-linecap: round; stroke-linejoin: round }
 .shaft { stroke-width: 4 }
 .scissors { stroke: var(--neon); stroke-width: 2.8 }
+.star { fill: var(--neon); filter: drop-shadow(0 0 6px var(--neon)) }
 .reach { fill: transparent; stroke-width: 2.5 }
 .advised .reach { fill: #6df0b022; stroke: var(--advice); stroke-dasharray: 7 5 }
 .wire:focus-visible .reach { stroke: var(--neon) }

@@ -24,6 +24,8 @@ fn standing(history: History, arrow: Arrow, is_persons_turn: Bool) -> Standing {
 pub view Wire(game: Game, arrow: Arrow, pose: Pose) {
   live look = standing(play.history, arrow, play.is_persons_turn)
   live is_advised = play.hint is some(moves) and moves.any(move => move.arrow() == arrow)
+  live is_deciding =
+    play.review is some(review) and play.history.moves[review.deciding_turn].arrow() == arrow
   live label = match @look {
     :cuttable => "Cut {route(game, arrow)}"
     :cut => "{route(game, arrow)}, which is cut"
@@ -59,6 +61,7 @@ pub view Wire(game: Game, arrow: Arrow, pose: Pose) {
       <path class="shaft" d="M-37 0H37M25 -11L38 0L25 11"/>
     }
     if @look is :cut | :cuttable { <Scissors/> }
+    if @is_deciding { <Star degrees={-pose.degrees}/> }
   </g>
 }
 
@@ -68,4 +71,13 @@ view Scissors() {
     <circle cx="-7" cy="11" r="5"/>
     <circle cx="7" cy="11" r="5"/>
   </g>
+}
+
+// Marks the choice that decided the game. It's turned back, so that it stands upright.
+view Star(degrees: F64) {
+  <path
+    class="star"
+    transform="translate(0 33) rotate({degrees})"
+    d="M0 -15L4.4 -6L14.3 -4.6L7 2.3L8.8 12L0 7.5L-8.8 12L-7 2.3L-14.3 -4.6L-4.4 -6z"
+  />
 }

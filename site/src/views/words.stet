@@ -13,6 +13,28 @@ pub fn route(game: Game, arrow: Arrow) -> Text {
   "{title(game, arrow.from)} → {title(game, arrow.to)}"
 }
 
+// Tells of a move that was made in this position.
+pub fn deed(game: Game, move: Move) -> Text {
+  mover = game.mover().title
+  match move {
+    :pass => "{mover} cut nothing"
+    :cut(arrow) => "{mover} cut {route(game, arrow)}"
+    :follow(arrow) if game.moves().size == 1 => "{mover} had to pick {title(game, arrow.to)}"
+    :follow(arrow) => "{mover} picked {title(game, arrow.to)}"
+  }
+}
+
+// This is only for show. The winner comes from the exact total.
+pub fn average(total: Int, count: Int) -> Text {
+  if total % count == 0 { return signed(total / count) }
+  about = if total * 100 % count == 0 { "" } else { "about " }
+  sign = if total > 0 { "+" } else { "−" }
+  "{about}{sign}{(F64(total.abs()) / F64(count)).to_fixed(2)}"
+}
+
+expect average(-6, 3) == "−2" and average(0, 4) == "0"
+expect average(-1, 2) == "−0.50" and average(2, 3) == "about +0.67"
+
 // Names up to two of the moves, as in "pick Payday or pick Monday".
 pub fn advice(game: Game, moves: [Move]) -> Text {
   moves[..min(2, moves.size)].map(move => instruction(game, move)).join(" or ")

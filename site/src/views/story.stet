@@ -1,0 +1,31 @@
+// The turns so far. Once the game is over, it also shows who was winning after each.
+import ../rules/forecast { favorite }
+import ../rules/history { History }
+import ../rules/review { Review }
+import ./faces { Portrait }
+import ./words { deed }
+
+pub view Story(history: History, review: Review?) {
+  <section class="story panel" aria-label="Turns">
+    <header>
+      <h2>"Turn by turn"</h2>
+      if review is not none { <small class="muted">"Who could force a win"</small> }
+    </header>
+    <ol>
+      for turn, move in history.moves key turn {
+        <li class.deciding={review?.deciding_turn == turn}>
+          <span class="deed">{deed(history.positions[turn], move)}</span>
+          if review is not none {
+            leader = favorite(history.positions[turn + 1])
+            <span class="leader" role="img" aria-label="{leader.title} could force a win">
+              <Portrait patron={leader}/>
+            </span>
+          }
+          if review?.sealing_turn == turn and turn + 1 < history.moves.size {
+            <small class="sealed">"After this, not even a slip could change who won."</small>
+          }
+        </li>
+      }
+    </ol>
+  </section>
+}

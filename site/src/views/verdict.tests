@@ -1,0 +1,73 @@
+import test_tabs { BrowserTab, css }
+import ../music/speaker { Speaker }
+import ../steps { SilentSpeaker, cut, open_with_friend, pick }
+
+with test_tabs, Speaker = SilentSpeaker {}
+
+// Sunny makes a winning cut, and Misty passes.
+fn play_out(records: [Int]) -> BrowserTab {
+  tab = open_with_friend()
+  cut(tab, 0, 1)
+  tab.click("Cut nothing")
+  pick(tab, records)
+  tab
+}
+
+test "the sum has only the loop's records" {
+  tab = play_out([2, 3, 1, 2])
+  expect tab.is_visible("A cheerful ending")
+  expect tab.texts(css(".sum li")) == ["−6 No Reply", "+8 Confetti", "−1 Almost", "= +1 Total"]
+  expect tab.texts(css(".average"))
+    == ["The average mood is about +0.33. The record before the loop didn’t count."]
+}
+
+test "a win without a slip is put down to the cut, which gets the star" {
+  tab = play_out([2, 3, 1, 2])
+  expect tab.is_visible("Turn 1: Sunny cut Cold Coffee → Almost.")
+  expect tab.texts(css(".reason"))
+    == ["From then on, Misty had no way out unless Sunny slipped, and Sunny never did."]
+  expect tab.count(css(".star")) == 1 and tab.count(css("#arrow-0-1 .star")) == 1
+  expect not tab.is_visible("What would have won?")
+}
+
+test "a slip is named, and the better move is kept secret until it's asked for" {
+  tab = play_out([2, 4, 2])
+  expect tab.is_visible("A heartbroken ending")
+  expect tab.is_visible("Turn 5: Sunny picked No Reply.")
+  expect tab.texts(css(".reason"))
+    == ["Just before it, Sunny could have forced a win. After it, Misty could, and never let go."]
+  expect tab.count(css("#arrow-4-2 .star")) == 1 and tab.count(css(".advised")) == 0
+  tab.click("What would have won?")
+  expect tab.is_visible("The way to win was to pick Confetti.")
+  expect tab.name_of(css(".advised")) == "Top Down → Confetti"
+}
+
+test "going back to the slip lets it be put right" {
+  tab = play_out([2, 4, 2])
+  tab.click("Go back to it")
+  expect tab.is_visible("Now playing: Top Down")
+  pick(tab, [3, 1, 0])
+  expect tab.is_visible("A cheerful ending")
+  expect tab.texts(css(".average")) == ["The average mood is +0.40."]
+}
+
+test "the turns are listed, and who was winning shows only at the end" {
+  tab = play_out([2, 4])
+  expect tab.count(css(".leader")) == 0
+  pick(tab, [2])
+  expect tab.texts(css(".deed")) == [
+    "Sunny cut Cold Coffee → Almost",
+    "Misty cut nothing",
+    "Misty had to pick No Reply",
+    "Sunny picked Top Down",
+    "Sunny picked No Reply",
+  ]
+  expect tab.count(css(".leader .sunny")) == 4
+  expect tab.name_of(css("li:nth-child(5).deciding .leader")) == "Misty could force a win"
+}
+
+test "an ending can be sealed some turns after it's decided" {
+  tab = play_out([2, 4, 3, 1, 0])
+  expect tab.texts(css(".deciding .deed")) == ["Sunny cut Cold Coffee → Almost"]
+  expect tab.count(css(".sealed")) == 1 and tab.count(css("li:nth-child(5) .sealed")) == 1
+}
