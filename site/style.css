@@ -59,6 +59,9 @@ aside { display: grid; gap: .75rem }
 .panel > * { margin: 0 }
 .panel h2 { font: italic 700 1.2rem/1.2 var(--font-heading) }
 
+dialog.roomy { width: min(38rem, 100vw - 1.5rem); background: #21162b }
+dialog h2 { font: italic 700 1.6rem var(--font-heading) }
+
 @media (max-width: 1000px) {
   main { grid-template-columns: minmax(0, 1fr) }
 }

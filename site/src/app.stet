@@ -7,10 +7,13 @@ import ./state/sound
 import ./views/booth { Booth }
 import ./views/cabinet { Cabinet }
 import ./views/controls { Controls }
+import ./views/night_picker { NightPicker }
 import ./views/story { Story }
 import ./views/verdict { Verdict }
 
 with Speaker = WebSpeaker {}
+
+var is_picking_night = false
 
 view Page() {
   <div class="room dark">
@@ -20,6 +23,12 @@ view Page() {
         <p>"Steer the jukebox until a record repeats. That loop plays all night."</p>
       </hgroup>
       <nav>
+        <button class="ghost" aria-label="Set list" on.click={@is_picking_night = true}>
+          <Icon name={icons.list_music}/><span class="wide-only">"Set list"</span>
+        </button>
+        <button class="ghost" aria-label="Shuffle" on.click={play.select_at_random()}>
+          <Icon name={icons.shuffle}/><span class="wide-only">"Shuffle"</span>
+        </button>
         <SoundButton/>
       </nav>
     </header>
@@ -34,6 +43,7 @@ view Page() {
         }
       </aside>
     </main>
+    if @is_picking_night { <NightPicker on.close={@is_picking_night = false}/> }
     <toasts.ToastList/>
     <tooltips.Tooltips/>
   </div>

@@ -5,7 +5,7 @@
 //   2  No Reply     −6  Sunny picks 3 or 4
 //   3  Confetti     +8  Misty picks 1
 //   4  Top Down     +5  Sunny picks 2 or 3
-import test_tabs { BrowserTab, css, open_tab }
+import test_tabs { BrowserTab, css, open_tab, wait }
 import ./music/score { Bar }
 import ./music/speaker { Speaker }
 
@@ -26,4 +26,20 @@ pub fn cut(tab: BrowserTab, from: Int, to: Int) { tab.click(css("#arrow-{from}-{
 
 pub fn pick(tab: BrowserTab, records: [Int]) {
   for id in records { tab.click(css("#record-{id}")) }
+}
+
+// As Sunny, wins the first night whatever the page's Misty cuts.
+pub fn beat_the_house(tab: BrowserTab) {
+  cut(tab, 0, 1)
+  wait(10s)
+  while tab.is_visible("Sunny, pick a record") {
+    best = ["2-4", "4-3", "2-3", "1-2", "1-0"].first_where(arrow => is_safe(tab, arrow))
+    tab.click(css("#arrow-{best else panic("Sunny has a way to win")}"))
+    wait(10s)
+  }
+}
+
+fn is_safe(tab: BrowserTab, arrow: Str) -> Bool {
+  is_trap = arrow == "2-4" and tab.count(css("#arrow-4-3.cut")) == 1
+  tab.count(css("#arrow-{arrow}.choice")) == 1 and not is_trap
 }

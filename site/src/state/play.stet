@@ -1,13 +1,16 @@
 // The game that's on the jukebox.
 import random
+import router
 import ../music/score
-import ../puzzles/set_list { night }
+import ../puzzles/selection { Selection }
+import ../puzzles/shuffle { shuffle_count }
 import ../rules/forecast { winning_moves }
 import ../rules/game { Move }
 import ../rules/history { History }
 import ../rules/jukebox { Patron }
 import ../rules/opponent
 import ../rules/review { Review }
+import ./awards { Award, Metal }
 import ./saved { Seats }
 import ./sound
 
@@ -16,9 +19,11 @@ const thinking_time = 1800ms
 
 // A game keeps its own copy of the seats, so that a change in another tab can't disturb it.
 pub var seats = saved.seats
-pub var puzzle = night(1).puzzle
+pub var selection = first_selection()
+pub var puzzle = @selection.puzzle()
 pub var history = History(@puzzle.opening(@seats.side))
 var is_hinting = false
+var had_help = false
 
 pub live game = @history.game()
 
@@ -37,6 +42,19 @@ fn advised_moves() -> List<Move> {
   if @review is some(review) { review.better_moves } else { winning_moves(@game) }
 }
 
+// Beating the page earns silver, or gold if it was at full strength and there was no hint or undo.
+pub fn award() -> Award? {
+  :night(night) = @selection else return none
+  if @seats.rival == :friend or @game.winner() != @seats.side { return none }
+  metal: Metal = if @seats.rival == :full and not @had_help { :gold } else { :silver }
+  Award { night, side: @seats.side, metal }
+}
+
+fn first_selection() -> Selection {
+  linked = Selection.parse(router.query("night") else "", router.query("shuffle") else "")
+  linked else :night(awards.first_night_to_win(saved.seats.side))
+}
+
 pub fn can_make(move: Move) -> Bool { @is_persons_turn and @game.allows(move) }
 
 pub fn make(move: Move) {
@@ -46,6 +64,7 @@ pub fn make(move: Move) {
 fn advance(move: Move) {
   if not @history.play(move) { return }
   @is_hinting = false
+  if award() is some(won) { awards.hang(won) }
   if not @game.is_cutting() and not @game.is_over() {
     listen_to(@game.current())
   } else if move is :cut(_) {
@@ -66,7 +85,9 @@ task answer {
 }
 
 pub fn show_hint() {
-  if @is_persons_turn or @game.is_over() { @is_hinting = true }
+  if not @is_persons_turn and not @game.is_over() { return }
+  @is_hinting = true
+  @had_help = true
 }
 
 pub fn undo() {
@@ -75,12 +96,14 @@ pub fn undo() {
 
 pub fn rewind(turn: Int) {
   @history.rewind(turn)
+  @had_help = true
   @is_hinting = false
   sound.hush()
 }
 
 pub fn start_over() {
   @history = History(@puzzle.opening(@seats.side))
+  @had_help = false
   @is_hinting = false
   sound.hush()
 }
@@ -91,3 +114,15 @@ pub fn change_seats(chosen: Seats) {
   saved.keep_seats(chosen)
   start_over()
 }
+
+pub fn select(chosen: Selection) {
+  @selection = chosen
+  @puzzle = chosen.puzzle()
+  start_over()
+  match chosen {
+    :night(number) => router.replace("?night={number}")
+    :shuffle(number) => router.replace("?shuffle={number}")
+  }
+}
+
+pub fn select_at_random() { select(:shuffle(1 + Random.below(shuffle_count))) }

@@ -27,7 +27,8 @@ test "at full strength, the opponent punishes a pass from either side" {
     wait(20s)
   }
 
-  expect tab.is_visible(verdict)
+  expect tab.is_visible(verdict) and tab.is_visible("Try again")
+  expect tab.stored(:local, "awards") is none
 }
 
 test "interrupting the opponent's thinking calls off its move" {

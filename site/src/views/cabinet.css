@@ -26,6 +26,7 @@
 
 .marquee { min-height: 6.5rem; padding: 1rem 1rem 0; text-align: center }
 .marquee p { margin: 0; color: var(--muted-foreground) }
+.marquee .billing { font-size: .7rem; letter-spacing: .14em; text-transform: uppercase }
 
 h2 {
   margin: 0;

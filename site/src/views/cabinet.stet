@@ -13,6 +13,7 @@ pub view Cabinet() {
   <section class="cabinet {@lit_for.name}" aria-label="Jukebox">
     <div class="glass">
       <div class="marquee">
+        <p class="billing">{play.selection.title()}</p>
         <div role="status"><h2>{headline(play.game)}</h2><p>{detail(play.game)}</p></div>
       </div>
       <Board/>

@@ -14,6 +14,8 @@
     #2a121c;
 }
 
+.award { display: flex; gap: .5rem; align-items: center; margin: 0 .6rem 0 0; font-weight: 700 }
+
 .strip {
   display: grid;
   flex: 0 1 10.5rem;

@@ -4,20 +4,14 @@ import ../rules/game { Game }
 import ../rules/jukebox { Arrow }
 import ../state/medley
 import ../state/play
+import ./trophy { Trophy }
 import ./words { signed, title, tone }
 
 pub view Tray() {
   <div class="tray" tabindex="-1">
     game = play.game
     if game.is_over() {
-      <button on.click={medley.toggle()}>
-        if medley.is_playing {
-          <Icon name={icons.pause}/>"Pause medley"
-        } else {
-          <Icon name={icons.play}/>"Play medley"
-        }
-      </button>
-      <button class="primary" on.click={play.start_over()}>"Play again"</button>
+      <Encore/>
     } else if game.is_cutting() {
       <button disabled={not play.is_persons_turn} on.click={play.make(:pass)}>"Cut nothing"</button>
     } else {
@@ -46,4 +40,23 @@ view TitleStrip(game: Game, arrow: Arrow) {
       }
     </small>
   </button>
+}
+
+view Encore() {
+  live can_move_on = play.seats.rival == :friend or play.game.winner() == play.seats.side
+
+  if play.award() is some(award) {
+    <p class="award"><Trophy metal={award.metal}/>"A {award.metal.name} record!"</p>
+  }
+  <button on.click={medley.toggle()}>
+    <Icon name={if medley.is_playing { icons.pause } else { icons.play }}/>
+    if medley.is_playing { "Pause medley" } else { "Play medley" }
+  </button>
+  if not @can_move_on {
+    <button class="primary" on.click={play.start_over()}>"Try again"</button>
+  } else if play.selection.next_night() is some(next) {
+    <button class="primary" on.click={play.select(next)}>"Next night"</button>
+  } else {
+    <button class="primary" on.click={play.select_at_random()}>"Deal a new jukebox"</button>
+  }
 }

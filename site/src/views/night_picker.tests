@@ -1,0 +1,84 @@
+import test_tabs { BrowserTab, css, open_tab }
+import ../music/speaker { Speaker }
+import ../steps { SilentSpeaker, beat_the_house, cut, open_with_friend, pick }
+
+with test_tabs, Speaker = SilentSpeaker {}
+
+fn first_night_note(tab: BrowserTab) -> Text {
+  tab.click("Set list")
+  note = tab.texts(css(".night small"))[0]
+  tab.click("Close")
+  note
+}
+
+test "picking a night in the middle of a game starts afresh, and its address brings it back" {
+  tab = open_tab("/?night=10")
+  cut(tab, 11, 12)
+  tab.click("Set list")
+  tab.click(css(".night", showing: "Two for the Road"))
+  expect tab.is_visible("Sunny, cut one arrow") and tab.address() == "/?night=3"
+  tab.reload()
+  expect tab.texts(css(".disc .mood")) == ["−7", "−9", "−8", "+2", "−3", "+9", "+3"]
+}
+
+test "a shuffle's address gives a friend the same jukebox" {
+  tab = open_tab("/")
+  tab.click("Shuffle")
+  other = open_tab(tab.address(), browser: "phone")
+  expect other.has_text(css(".billing"), "Shuffle no.")
+  expect other.texts(css(".disc")) == tab.texts(css(".disc"))
+}
+
+test "a broken address opens the first night" {
+  tab = open_tab(
+    each("/?night=0", "/?night=11", "/?night=two", "/?shuffle=-1", "/?shuffle=99999999999999999999")
+  )
+  expect tab.is_visible("Night 1 · Opening Time")
+}
+
+test "an unaided win at full strength earns gold, for that side only" {
+  tab = open_tab("/")
+  beat_the_house(tab)
+  expect tab.is_visible("A gold record!")
+  tab.reload()
+  expect tab.is_visible("Night 2 · Happy Hour")
+  expect first_night_note(tab) == "5 records · won gold"
+  tab.click("Play as Misty")
+  expect first_night_note(tab) == "5 records"
+}
+
+test "a hint, an undo or a weaker opponent makes it silver" {
+  tab = open_tab("/")
+  match each("hint", "undo", "tipsy") {
+    "hint" => tab.click("Hint")
+    "undo" => {
+      cut(tab, 2, 3)
+      tab.click("Undo")
+    }
+    else => tab.type("Opponent", "Tipsy")
+  }
+
+  beat_the_house(tab)
+  expect first_night_note(tab) == "5 records · won silver"
+}
+
+test "silver can be bettered, and gold is never lost" {
+  tab = open_tab("/")
+  for takes_hint in [true, false, true] {
+    if takes_hint { tab.click("Hint") }
+    beat_the_house(tab)
+    tab.click("Start over")
+  }
+
+  expect first_night_note(tab) == "5 records · won gold"
+}
+
+test "a game with a friend earns nothing, but leads on to the next night" {
+  tab = open_with_friend()
+  cut(tab, 0, 1)
+  tab.click("Cut nothing")
+  pick(tab, [2, 3, 1, 2])
+  expect first_night_note(tab) == "5 records"
+  tab.click("Next night")
+  expect tab.is_visible("Night 2 · Happy Hour")
+}
