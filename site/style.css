@@ -24,22 +24,8 @@ body {
 
 .room { max-width: 92rem; margin: 0 auto; padding: .75rem 2rem 1rem; background: none; outline: none }
 
-.room > header {
-  display: flex;
-  gap: .5rem 1rem;
-  align-items: center;
-  justify-content: space-between;
-  margin-bottom: 1.1rem;
-}
-
-.room > header p { margin: 0 }
-.room > header nav { display: flex; flex: none; gap: .25rem }
-
-h1 {
-  color: #ffe9f0;
-  font: italic 700 2rem/1.1 var(--font-heading);
-  text-shadow: 0 0 4px var(--neon), 0 0 16px var(--neon), 0 0 40px var(--neon);
-}
+button:not(.plain, .ghost, .primary) { background: #3b2a49 }
+button:not(.plain, .ghost, .primary):enabled:hover { background: #503a63 }
 
 main { display: grid; grid-template-columns: minmax(0, 1fr) 21.5rem; gap: 2rem; align-items: start }
 aside { display: grid; gap: .75rem }
@@ -68,6 +54,4 @@ dialog h2 { font: italic 700 1.6rem var(--font-heading) }
 
 @media (max-width: 640px) {
   .room { padding-inline: .75rem }
-  .room > header p { display: none }
-  h1 { font-size: 1.35rem }
 }

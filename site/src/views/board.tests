@@ -58,3 +58,24 @@ test "the buttons say what each pick leads to, and the board then lights only th
   expect tab.name_of(css(".wire.traveled")) == "Cold Coffee → No Reply"
   expect tab.texts(css(".sticker")) == ["START", "3", "4"]
 }
+
+test "a double click on one of the jukebox's buttons makes just one move" {
+  tab = open_with_friend()
+  tab.double_click("Cut nothing")
+  expect tab.texts(css(".deed")) == ["Sunny cut nothing"]
+}
+
+test "the game can be played from the keyboard" {
+  tab = open_with_friend()
+  tab.press_in("Cut Cold Coffee → Almost", "enter")
+  tab.press_in("Cut Top Down → Confetti", "space")
+  tab.press_in("No Reply, mood −6, Sunny picks next", "enter")
+  tab.press("h")
+  expect tab.is_visible("To win, pick Confetti.")
+  tab.press("u")
+  expect tab.is_visible("Misty, cut one arrow")
+  tab.press("r")
+  expect tab.is_visible("Sunny, cut one arrow")
+  tab.press("m")
+  expect tab.is_visible("Turn sound on")
+}

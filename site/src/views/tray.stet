@@ -7,13 +7,21 @@ import ../state/play
 import ./trophy { Trophy }
 import ./words { signed, title, tone }
 
+// These buttons replace each other, so the second half of a double click would press a new one.
+fn is_first_click(event: PointerEvent) -> Bool { event.click_count <= 1 }
+
 pub view Tray() {
   <div class="tray" tabindex="-1">
     game = play.game
     if game.is_over() {
       <Encore/>
     } else if game.is_cutting() {
-      <button disabled={not play.is_persons_turn} on.click={play.make(:pass)}>"Cut nothing"</button>
+      <button
+        disabled={not play.is_persons_turn}
+        on.click={if is_first_click(event) { play.make(:pass) }}
+      >
+        "Cut nothing"
+      </button>
     } else {
       for arrow in game.jukebox.arrows_from(game.current()) key (arrow.from, arrow.to) {
         <TitleStrip game={game} arrow={arrow}/>
@@ -29,7 +37,7 @@ view TitleStrip(game: Game, arrow: Arrow) {
   <button
     class="plain strip {tone(@record.mood)}"
     disabled={not play.is_persons_turn}
-    on.click={play.make(:follow(arrow))}
+    on.click={if is_first_click(event) { play.make(:follow(arrow)) }}
   >
     <strong>"{title(game, arrow.to)} {signed(@record.mood)}"</strong>
     <small>
@@ -48,15 +56,21 @@ view Encore() {
   if play.award() is some(award) {
     <p class="award"><Trophy metal={award.metal}/>"A {award.metal.name} record!"</p>
   }
-  <button on.click={medley.toggle()}>
+  <button on.click={if is_first_click(event) { medley.toggle() }}>
     <Icon name={if medley.is_playing { icons.pause } else { icons.play }}/>
     if medley.is_playing { "Pause medley" } else { "Play medley" }
   </button>
   if not @can_move_on {
-    <button class="primary" on.click={play.start_over()}>"Try again"</button>
+    <button class="primary" on.click={if is_first_click(event) { play.start_over() }}>
+      "Try again"
+    </button>
   } else if play.selection.next_night() is some(next) {
-    <button class="primary" on.click={play.select(next)}>"Next night"</button>
+    <button class="primary" on.click={if is_first_click(event) { play.select(next) }}>
+      "Next night"
+    </button>
   } else {
-    <button class="primary" on.click={play.select_at_random()}>"Deal a new jukebox"</button>
+    <button class="primary" on.click={if is_first_click(event) { play.select_at_random() }}>
+      "Deal a new jukebox"
+    </button>
   }
 }
