@@ -1,5 +1,7 @@
 // Deals a new puzzle for any number, and always the same one, so that it can be shared.
 import random { Rng }
+import ../rules/forecast { winning_moves }
+import ../rules/game { first_record }
 import ../rules/jukebox { Jukebox, Patron, Record, strongest_mood }
 import ./puzzle { Puzzle }
 import ./rack { Rack, Slot }
@@ -21,8 +23,14 @@ pub fn deal(number: ShuffleNumber) -> Puzzle {
   loop {
     jukebox = Jukebox.of(random_records(rack.slots(), edit rng)) else continue
     puzzle = Puzzle { rack, jukebox }
-    if puzzle.is_fair() { return puzzle }
+    if puzzle.is_fair() and is_subtle(puzzle) { return puzzle }
   }
+}
+
+// A puzzle is too easy if many cuts win, or if one of them just closes a way out of the start.
+fn is_subtle(puzzle: Puzzle) -> Bool {
+  cuts = winning_moves(puzzle.opening(:sunny))
+  cuts.size <= 2 and cuts.all(cut => cut.arrow()?.from != first_record)
 }
 
 // No song is dealt twice, and the patrons get the labels in equal shares.
