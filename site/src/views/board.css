@@ -10,5 +10,5 @@
 }
 
 @media (max-width: 640px) {
-  .board { height: auto; max-height: max(26rem, 100dvh - 17rem); padding-inline: 0 }
+  .board { height: auto; max-height: max(26rem, 100dvh - 12rem); padding-inline: 0 }
 }

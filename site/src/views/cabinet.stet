@@ -45,5 +45,6 @@ fn detail(game: Game) -> Text {
 
   if not game.is_cutting() { return "Now playing: {title(game, game.current())}" }
   if not play.is_persons_turn { return "{game.mover().title} may cut an arrow too." }
-  "Press a bright arrow to close off a loop that you fear."
+  goal = if game.mover() == :sunny { "more than 0" } else { "0 or less" }
+  "Press a bright arrow. You want a loop that adds up to {goal}."
 }

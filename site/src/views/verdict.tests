@@ -33,7 +33,7 @@ test "a win without a slip is put down to the cut, which gets the star" {
 test "a slip is named, and the better move is kept secret until it's asked for" {
   tab = play_out([2, 4, 2])
   expect tab.is_visible("A heartbroken ending")
-  expect tab.is_visible("Turn 5: Sunny picked No Reply.")
+  expect tab.is_visible("Turn 5: Sunny went back to No Reply.")
   expect tab.texts(css(".reason"))
     == ["Just before it, Sunny could have forced a win. After it, Misty could, and never let go."]
   expect tab.count(css("#arrow-4-2 .star")) == 1 and tab.count(css(".advised")) == 0
@@ -60,7 +60,7 @@ test "the turns are listed, and who was winning shows only at the end" {
     "Misty cut nothing",
     "Misty had to pick No Reply",
     "Sunny picked Top Down",
-    "Sunny picked No Reply",
+    "Sunny went back to No Reply",
   ]
   expect tab.count(css(".leader .sunny")) == 4
   expect tab.name_of(css("li:nth-child(5).deciding .leader")) == "Misty could force a win"

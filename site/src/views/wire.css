@@ -1,4 +1,4 @@
-.wire { color: #8d7c9e; outline: none; transition: color .3s }
+.wire { color: #9b8aad; outline: none; transition: color .3s }
 .shaft, .scissors { fill: none; stroke: currentColor; stroke-linecap: round; stroke-linejoin: round }
 .shaft { stroke-width: 4 }
 .scissors { stroke: var(--neon); stroke-width: 2.8 }
@@ -13,6 +13,7 @@
 :is(.choice, .looped, .traveled) .shaft { stroke-width: 6; filter: drop-shadow(0 0 5px currentColor) }
 .left_out { color: #54465f }
 .cut { color: #93485f }
+.advised:not(.cut) { color: var(--advice) }
 
 .cuttable .scissors { opacity: 0 }
 .cuttable:focus-visible .scissors { opacity: 1 }

@@ -19,9 +19,18 @@ pub fn deed(game: Game, move: Move) -> Text {
   match move {
     :pass => "{mover} cut nothing"
     :cut(arrow) => "{mover} cut {route(game, arrow)}"
-    :follow(arrow) if game.moves().size == 1 => "{mover} had to pick {title(game, arrow.to)}"
-    :follow(arrow) => "{mover} picked {title(game, arrow.to)}"
+    :follow(arrow) => {
+      verb = picking(game.moves().size == 1, game.played.has(arrow.to))
+      "{mover} {verb} {title(game, arrow.to)}"
+    }
   }
+}
+
+table picking(is_forced: Bool, is_repeat: Bool) -> Str {
+  false | false => "picked"
+  false | true  => "went back to"
+  true  | false => "had to pick"
+  true  | true  => "had to go back to"
 }
 
 // This is only for show. The winner comes from the exact total.
