@@ -143,3 +143,29 @@ pub proof fn a_repeat_ends_the_game(game: Game, arrow: Arrow) {
     next.played == game.played + [arrow.to]
   }
 }
+
+pub proof fn each_patron_has_one_turn_to_cut(
+  jukebox: Jukebox,
+  opener: Patron,
+  first: Move,
+  second: Move,
+) {
+  spec start = Game(jukebox, opener)
+
+  require start.allows(first), start.after(first).allows(second)
+
+  claim start.is_cutting() and start.mover() == opener
+  claim start.after(first).is_cutting() and start.after(first).mover() != opener
+  claim not start.after(first).after(second).is_cutting()
+}
+
+pub proof fn the_labels_decide_who_picks(game: Game, move: Move) {
+  require not game.is_cutting(), game.allows(move)
+  claim move is :follow(arrow) and game.mover() == game.jukebox.records[arrow.from].picker
+  claim not game.after(move).is_cutting()
+}
+
+pub proof fn only_the_arrow_that_is_cut_goes(game: Game, move: Move, arrow: Arrow) {
+  require game.allows(move)
+  claim game.after(move).jukebox.has(arrow) == (game.jukebox.has(arrow) and move != Move.cut(arrow))
+}

@@ -10,6 +10,8 @@ pub table Patron | title: Str | ending: Str {
 pub Patron is Json
 
 pub fn Patron.rival(self) -> Patron {
+  claim result != self
+
   if self == :sunny { :misty } else { :sunny }
 }
 

@@ -71,3 +71,14 @@ test "an ending can be sealed some turns after it's decided" {
   expect tab.texts(css(".deciding .deed")) == ["Sunny cut Cold Coffee → Almost"]
   expect tab.count(css(".sealed")) == 1 and tab.count(css("li:nth-child(5) .sealed")) == 1
 }
+
+test "a loop of exactly zero is heartbroken, and the page says why" {
+  tab = open_with_friend()
+  tab.visit("/?shuffle=43")
+  tab.click("Cut nothing")
+  tab.click("Cut nothing")
+  pick(tab, [2, 0])
+  expect tab.texts(css(".sum li")) == ["−2 Monday", "+2 Porch Light", "= 0 Total"]
+  expect tab.is_visible("Misty wins") and tab.count(css(".weather.rain")) == 1
+  expect tab.texts(css(".average")) == ["The average mood is 0. Zero is nothing to celebrate."]
+}
