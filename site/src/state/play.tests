@@ -31,6 +31,26 @@ test "at full strength, the opponent punishes a pass from either side" {
   expect tab.stored(:local, "awards") is none
 }
 
+test "over many games, only the full-strength opponent never lets its win slip" {
+  (rival, ever_slips) = each(("Full strength", false), ("A regular", true), ("Tipsy", true))
+  tab = open_tab("/?night=2")
+  tab.type("Opponent", rival)
+  var has_slipped = false
+  for _ in 0..25 {
+    tab.click("Cut nothing")
+    wait(12s)
+    while tab.is_visible("Sunny, pick a record") {
+      tab.click(css(".strip:last-child"))
+      wait(12s)
+    }
+
+    if tab.count(css(".leader .sunny")) > 0 { has_slipped = true }
+    tab.click("Start over")
+  }
+
+  expect has_slipped == ever_slips
+}
+
 test "interrupting the opponent's thinking calls off its move" {
   tab = open_tab("/")
   cut(tab, 0, 1)
