@@ -42,6 +42,8 @@ pub type Game {
   }
 
 pub fn Game.new(take jukebox: Jukebox, opener: Patron) -> Game {
+  claim result.jukebox.records == old jukebox.records
+
   Game { jukebox: Frozen.of(jukebox), opener, cuts: [], played: [first_record], loop_start: none }
 }
 
@@ -159,6 +161,25 @@ pub proof fn each_patron_has_one_turn_to_cut(
   claim not start.after(first).after(second).is_cutting()
 }
 
+// This and the next claim read the records themselves, so they don't take `can_cut` on trust.
+pub proof fn any_arrow_but_a_last_exit_may_be_cut(game: Game, arrow: Arrow) {
+  require game.is_cutting()
+
+  spec has_another_exit = any to: Int { to != arrow.to and leads_to(game, arrow.from, to) }
+  claim game.allows(:cut(arrow)) == (leads_to(game, arrow.from, arrow.to) and has_another_exit)
+  claim game.allows(:pass)
+}
+
+pub proof fn any_exit_of_the_latest_record_may_be_picked(game: Game, arrow: Arrow) {
+  require not game.is_cutting(), not game.is_over()
+  claim game.allows(:follow(arrow))
+    == (game.played.last() == arrow.from and leads_to(game, arrow.from, arrow.to))
+}
+
+spec fn leads_to(game: Game, from: Int, to: Int) -> Bool {
+  game.jukebox.records.get(from) is some(record) and record.exits.has(to)
+}
+
 pub proof fn the_labels_decide_who_picks(game: Game, move: Move) {
   require not game.is_cutting(), game.allows(move)
   claim move is :follow(arrow) and game.mover() == game.jukebox.records[arrow.from].picker
@@ -168,4 +189,14 @@ pub proof fn the_labels_decide_who_picks(game: Game, move: Move) {
 pub proof fn only_the_arrow_that_is_cut_goes(game: Game, move: Move, arrow: Arrow) {
   require game.allows(move)
   claim game.after(move).jukebox.has(arrow) == (game.jukebox.has(arrow) and move != Move.cut(arrow))
+}
+
+pub proof fn no_move_changes_a_mood_or_a_label(game: Game, move: Move) {
+  require game.allows(move)
+
+  spec records = game.after(move).jukebox.records
+  claim records.size == game.jukebox.records.size
+  claim every id, record in game.jukebox.records {
+    records[id].mood == record.mood and records[id].picker == record.picker
+  }
 }

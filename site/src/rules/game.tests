@@ -29,3 +29,13 @@ test "a total of one celebrates, and zero or less wallows" {
   single = Jukebox.of([Record { mood, picker: :sunny, exits: [0] }]) else panic("it has an exit")
   expect Game(single, :sunny).after(:pass).after(:pass).after(follow(0, 0)).winner() == winner
 }
+
+test "in the largest jukebox, either arrow from any record may be cut, but not both" {
+  records = List.filled_by(19, id => Record { mood: 0, picker: :sunny, exits: [id, (id + 1) % 19] })
+  game = Game(Jukebox.of(records) else panic("each record has two exits"), :sunny)
+  for id in 0..19 {
+    (stay, go_on) = (cut(id, id), cut(id, (id + 1) % 19))
+    expect game.allows(stay) and not game.after(stay).allows(go_on)
+    expect game.allows(go_on) and not game.after(go_on).allows(stay)
+  }
+}

@@ -38,6 +38,13 @@ pub type Jukebox { pub readonly records: List<Record> }
 // Gives none if there are no records or too many, if one is a dead end, or if an arrow leads
 // nowhere.
 pub fn Jukebox.of(take records: List<Record>) -> Jukebox? {
+  spec all_lead_on = every record in old records {
+    record.exits.size >= 1 and every to in record.exits { 0 <= to < old records.size }
+  }
+
+  claim (result is not none) == (1 <= old records.size <= most_records and all_lead_on)
+  claim if result is some(jukebox) { jukebox.records == old records }
+
   count = records.size
   if count == 0 or count > most_records { return none }
   if records.any(record => record.exits.is_empty()) { return none }

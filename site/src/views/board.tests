@@ -1,5 +1,6 @@
 import test_tabs { css }
 import ../music/speaker { Speaker }
+import ../puzzles/set_list { night, night_count }
 import ../steps { SilentSpeaker, cut, open_with_friend, pick }
 
 with test_tabs, Speaker = SilentSpeaker {}
@@ -31,6 +32,19 @@ test "a record's last exit can't be cut, and the page says why" {
   expect tab.is_visible("That’s the only way out of Cold Coffee, so it has to stay.")
   expect tab.name_of(css(".wire.cut")) == "Cold Coffee → Almost, which is cut"
   expect tab.is_visible("Misty, cut one arrow")
+}
+
+test "on every night, each arrow but a record's last exit is offered for cutting" {
+  tab = open_with_friend()
+  for number in 1..=night_count {
+    tab.visit("/?night={number}")
+    records = night(number).puzzle.jukebox.records
+    expect tab.count(css(".wire")) == records.sum(record => record.exits.size)
+    for from, record in records {
+      look = if record.exits.size > 1 { "cuttable" } else { "idle" }
+      for to in record.exits { expect tab.count(css("#arrow-{from}-{to}.{look}")) == 1 }
+    }
+  }
 }
 
 test "play can't follow an arrow that's cut or missing" {
