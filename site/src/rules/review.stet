@@ -1,6 +1,6 @@
 // Looks back over a finished game for the choice that made its ending unavoidable.
 import ./forecast { can_force_win, favorite, winning_moves }
-import ./game { Game, Move }
+import ./game { Game, Move, most_moves_left }
 import ./history { History }
 import ./jukebox { Patron }
 
@@ -25,6 +25,8 @@ pub fn Review.of(history: History) -> Review? {
     is_fair_advice(review, history.positions[review.deciding_turn])
   }
 
+  claim if result is some(review) { seals(history, review.sealing_turn, review.winner) }
+
   winner = try history.game().winner()
   if history.moves.is_empty() { return none }
   turn = deciding_turn(history, winner)
@@ -44,6 +46,25 @@ spec fn decides(history: History, turn: Int, winner: Patron) -> Bool {
     and every later in turn + 1..history.positions.size {
       can_force_win(history.positions[later], winner)
     }
+}
+
+// No line of play could change the winner after this turn, and no earlier turn is like that.
+spec fn seals(history: History, turn: Int, winner: Patron) -> Bool {
+  0 <= turn < history.moves.size
+    and (turn == 0 or not cannot_lose(history.positions[turn], winner))
+    and every later in turn + 1..history.positions.size {
+      cannot_lose(history.positions[later], winner)
+    }
+}
+
+// Every line of play ends in this patron's favor, however badly they choose.
+spec fn cannot_lose(game: Game, patron: Patron) -> Bool {
+  decreases most_moves_left(game)
+
+  if game.is_over() { return game.winner() == patron }
+  every move: Move {
+    not game.allows(move) or cannot_lose(game.after(move), patron)
+  }
 }
 
 // Nobody is blamed unless they lost and could have won, and the moves held up to them really win.
@@ -68,5 +89,8 @@ fn deciding_turn(history: History, winner: Patron) -> Int {
 
 // Whether any line of play at all ends in this patron's favor.
 fn could_win(game: Game, patron: Patron) -> Bool {
+  decreases most_moves_left(game)
+  claim result != cannot_lose(game, patron.rival())
+
   game.winner() == patron or game.moves().any(move => could_win(game.after(move), patron))
 }

@@ -1,4 +1,4 @@
-import ./samples { cut, diamond_history, follow }
+import ./samples { cut, diamond_history, fan, follow, history_of }
 
 test "an unfinished game has no review" {
   expect Review.of(diamond_history([:pass, :pass, follow(0, 1)])) is none
@@ -24,4 +24,14 @@ test "when the lead changes hands several times, the last slip decides" {
   history = diamond_history([:pass, :pass, follow(0, 1), follow(1, 0)])
   expect Review.of(history)
     == Review { winner: :misty, deciding_turn: 2, better_moves: [follow(0, 2)], sealing_turn: 3 }
+}
+
+test "an ending isn't sealed while even the last of several exits could change it" {
+  history = history_of(fan([1, 2, 3, -1]), [:pass, :pass, follow(0, 1), follow(1, 1)])
+  expect Review.of(history)?.sealing_turn == 2
+}
+
+test "an ending that was never in doubt is sealed from the first turn" {
+  history = history_of(fan([1, 2]), [:pass, :pass, follow(0, 1), follow(1, 1)])
+  expect Review.of(history)?.sealing_turn == 0
 }

@@ -1,7 +1,7 @@
 import random
 import ./game { Game, Move }
 import ./history { History }
-import ./jukebox { Arrow, Jukebox, Patron, Record }
+import ./jukebox { Arrow, Jukebox, Mood, Patron, Record }
 
 // Its loops are 0 1 (-2), 1 3 (+1), 2 3 (+4) and 0 2 3 1 (+2).
 pub fn diamond() -> Jukebox {
@@ -36,8 +36,17 @@ pub fn tangle(seed: Int) -> Jukebox {
   Jukebox.of(records) else panic("every record was given an exit")
 }
 
-pub fn diamond_history(moves: [Move]) -> History {
-  var history = History(Game(diamond(), :sunny))
+// Sunny picks one of these moods from the first record, and it can then only repeat itself.
+pub fn fan(moods: [Mood]) -> Jukebox {
+  hub = Record { mood: 0, picker: :sunny, exits: List.filled_by(moods.size, i => i + 1) }
+  ends = List.filled_by(moods.size, i => Record { mood: moods[i], picker: :misty, exits: [i + 1] })
+  Jukebox.of([hub] + ends) else panic("a fan has from 1 to 18 moods")
+}
+
+pub fn diamond_history(moves: [Move]) -> History { history_of(diamond(), moves) }
+
+pub fn history_of(jukebox: Jukebox, moves: [Move]) -> History {
+  var history = History(Game(jukebox, :sunny))
   for move in moves { expect history.play(move) }
   history
 }
