@@ -67,15 +67,15 @@ spec fn cannot_lose(game: Game, patron: Patron) -> Bool {
   }
 }
 
-// Nobody is blamed unless they lost and could have won, and the moves held up to them really win.
+// Nobody is blamed unless they lost and could have won, and the moves held up to them are exactly
+// those that would have won.
 spec fn is_fair_advice(review: Review, before: Game) -> Bool {
   if can_force_win(before, review.winner) { return review.better_moves.is_empty() }
   loser = review.winner.rival()
-  before.mover() == loser
-    and not review.better_moves.is_empty()
-    and every move in review.better_moves {
-      before.allows(move) and can_force_win(before.after(move), loser)
-    }
+  before.mover() == loser and not review.better_moves.is_empty() and every move: Move {
+    review.better_moves.has(move)
+      == (before.allows(move) and can_force_win(before.after(move), loser))
+  }
 }
 
 fn deciding_turn(history: History, winner: Patron) -> Int {

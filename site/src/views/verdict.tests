@@ -13,6 +13,15 @@ fn play_out(records: [Int]) -> BrowserTab {
   tab
 }
 
+// Misty makes her only losing cut on the second turn, and Sunny has two more choices to make.
+fn slip_early() -> BrowserTab {
+  tab = open_with_friend()
+  cut(tab, 1, 2)
+  cut(tab, 0, 1)
+  pick(tab, [2, 4, 3, 1, 0])
+  tab
+}
+
 test "the sum has only the loop's records" {
   tab = play_out([2, 3, 1, 2])
   expect tab.is_visible("A cheerful ending")
@@ -40,6 +49,17 @@ test "a slip is named, and the better move is kept secret until it's asked for" 
   tab.click("What would have won?")
   expect tab.is_visible("The way to win was to pick Confetti.")
   expect tab.name_of(css(".advised")) == "Top Down → Confetti"
+}
+
+test "of several moves that would have won, two are named and every arrow is lit" {
+  tab = slip_early()
+  tab.click("What would have won?")
+  expect tab.texts(css(".better"))
+    == ["The way to win was to cut nothing or cut Cold Coffee → No Reply."]
+  expect tab.count(css(".advised")) == 5
+  for arrow in ["0-2", "2-3", "2-4", "4-2", "4-3"] {
+    expect tab.count(css("#arrow-{arrow}.advised")) == 1
+  }
 }
 
 test "going back to the slip lets it be put right" {
