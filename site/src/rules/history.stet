@@ -9,7 +9,11 @@ pub type History { pub readonly positions: List<Game>, pub readonly moves: List<
     @positions[turn].allows(move) and identical(@positions[turn + 1], @positions[turn].after(move))
   }
 
-pub fn History.new(take start: Game) -> History { History { positions: [start], moves: [] } }
+pub fn History.new(take start: Game) -> History {
+  claim identical(result.positions, [old start])
+
+  History { positions: [start], moves: [] }
+}
 
 pub fn History.game(self) -> Game { @positions[@moves.size] }
 
@@ -17,6 +21,7 @@ pub fn History.game(self) -> Game { @positions[@moves.size] }
 pub fn History.play(edit self, move: Move) -> Bool {
   claim result == (old @game()).allows(move)
   claim if result { @moves == old @moves + [move] } else { identical(self, old self) }
+  claim identical(@positions[0], old @positions[0])
 
   game = @game()
   if not game.allows(move) { return false }
@@ -28,6 +33,8 @@ pub fn History.play(edit self, move: Move) -> Bool {
 // Goes back to just before a turn was taken.
 pub fn History.rewind(edit self, turn: Int) {
   require 0 <= turn <= @moves.size
+  claim @moves == old @moves[..turn]
+  claim identical(@positions[..], old @positions[..turn + 1])
 
   @moves.truncate(turn)
   @positions.truncate(turn + 1)
@@ -35,7 +42,19 @@ pub fn History.rewind(edit self, turn: Int) {
 
 // The latest turn on which one of these patrons had more than one move to choose from.
 pub fn History.last_choice_by(self, patrons: [Patron]) -> Int? {
+  claim if result is some(turn) {
+    0 <= turn < @moves.size and has_a_choice(@positions[turn], patrons)
+  }
+
+  claim every turn in 0..@moves.size {
+    if has_a_choice(@positions[turn], patrons) { result is some(latest) and turn <= latest }
+  }
+
   @positions[..@moves.size].find_last_where(
     game => patrons.has(game.mover()) and game.moves().size > 1
   )
+}
+
+spec fn has_a_choice(game: Game, patrons: [Patron]) -> Bool {
+  patrons.has(game.mover()) and game.moves().size >= 2
 }

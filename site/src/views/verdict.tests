@@ -1,4 +1,4 @@
-import test_tabs { BrowserTab, css }
+import test_tabs { BrowserTab, css, open_tab, wait }
 import ../music/speaker { Speaker }
 import ../steps { SilentSpeaker, cut, open_with_friend, pick }
 
@@ -69,6 +69,26 @@ test "going back to the slip lets it be put right" {
   pick(tab, [3, 1, 0])
   expect tab.is_visible("A cheerful ending")
   expect tab.texts(css(".average")) == ["The average mood is +0.40."]
+}
+
+test "going back passes over later choices, and stops just before the deciding one" {
+  tab = slip_early()
+  expect tab.is_visible("Turn 2: Misty cut Cold Coffee → Almost.")
+  tab.click("What would have won?")
+  tab.click("Go back to it")
+  expect tab.texts(css(".deed")) == ["Sunny cut Almost → No Reply"]
+  expect tab.is_visible("Misty, cut one arrow") and tab.count(css(".advised")) == 0
+}
+
+test "a pass can be the deciding choice, and going back to it takes back the opponent's cut too" {
+  tab = open_tab("/")
+  tab.click("Cut nothing")
+  wait(10s)
+  pick(tab, [0])
+  expect tab.is_visible("Turn 1: Sunny cut nothing.") and tab.count(css(".star")) == 0
+  tab.click("Go back to it")
+  wait(10s)
+  expect tab.is_visible("Sunny, cut one arrow") and tab.count(css(".deed, .wire.cut")) == 0
 }
 
 test "the turns are listed, and who was winning shows only at the end" {
