@@ -28,9 +28,26 @@ pub fn choose(game: Game, strength: Strength, edit rng: Rng) -> Move {
     can_force_win(game.after(result), game.mover())
   }
 
+  // With no win to be had, it plays on if it can, and leaves its rival the most ways to slip.
+  claim if strength == :full and not can_force_win(game, game.mover()) {
+    every move in game.moves() {
+      if not game.after(move).is_over() {
+        not game.after(result).is_over() and slips_after(game, result) >= slips_after(game, move)
+      }
+    }
+  }
+
   is_careless = rng.below(100) < strength.careless_percent
   choices = if is_careless { game.moves() } else { best_moves(game) }
   choices[rng.below(choices.size)]
+}
+
+// How many of the replies to a move would give the patron who made it a forced win.
+spec fn slips_after(game: Game, move: Move) -> Int {
+  require game.allows(move)
+
+  next = game.after(move)
+  next.moves().count(reply => can_force_win(next.after(reply), game.mover()))
 }
 
 // With no win to be had, the best moves are those that give the rival the most ways to go wrong.

@@ -1,4 +1,5 @@
-import ./samples { cut, diamond_after, tangle }
+import ./jukebox { Jukebox, Record }
+import ./samples { cut, diamond_after, follow, history_of, tangle }
 
 fn always_wins(game: Game, patron: Patron, edit rng: Rng) -> Bool {
   if game.is_over() { return game.winner() == patron }
@@ -26,4 +27,31 @@ test "the weaker the opponent, the more often it misses the one winning cut" {
   })
 
   expect misses[0] > misses[1] > misses[2] and misses[2] == 0
+}
+
+// Sunny is to pick from these exits, and has lost unless Misty strays to record 5 or 6. Misty has
+// no way to do that from record 1, one way from record 2, and two from record 3.
+fn lost_with_exits(exits: [Int]) -> Game {
+  jukebox = Jukebox.of([
+    Record { mood: 0, picker: :sunny, exits },
+    Record { mood: 0, picker: :misty, exits: [0, 1, 2, 4] },
+    Record { mood: 0, picker: :misty, exits: [4, 5] },
+    Record { mood: 0, picker: :misty, exits: [4, 5, 6] },
+    Record { mood: -1, picker: :misty, exits: [4] },
+    Record { mood: 1, picker: :misty, exits: [5] },
+    Record { mood: 1, picker: :misty, exits: [6] },
+  ]) else panic("the exits lead to records")
+
+  history_of(jukebox, [:pass, :pass]).game()
+}
+
+test "with no win to be had, it leaves its rival the most ways to slip" (seed: Int) {
+  var rng = random.new(seed)
+  expect choose(lost_with_exits([1, 3, 2]), :full, edit rng) == follow(0, 3)
+}
+
+test "it plays on in a lost game rather than end it" (seed: Int) {
+  var rng = random.new(seed)
+  expect choose(lost_with_exits([0, 1]), :full, edit rng) == follow(0, 1)
+  expect choose(lost_with_exits([1, 0]), :full, edit rng) == follow(0, 1)
 }
