@@ -13,11 +13,16 @@ pub fn Puzzle.opening(self, opener: Patron) -> Game {
 // In a fair puzzle, whoever cuts first can win, but not by passing. So the ending always comes from
 // somebody's choice, and never from the deal.
 pub fn Puzzle.is_fair(self) -> Bool {
-  claim if result {
-    every opener: Patron { can_force_win(@opening(opener), opener) }
-  }
+  claim if result { is_won_only_by_cutting(self) }
 
   reaches_every_record(@jukebox) and @needs_a_cut(:sunny) and @needs_a_cut(:misty)
+}
+
+pub spec fn is_won_only_by_cutting(puzzle: Puzzle) -> Bool {
+  every opener: Patron {
+    can_force_win(puzzle.opening(opener), opener)
+      and not can_force_win(puzzle.opening(opener).after(:pass), opener)
+  }
 }
 
 fn Puzzle.needs_a_cut(self, opener: Patron) -> Bool {

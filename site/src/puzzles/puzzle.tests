@@ -1,8 +1,8 @@
 import ../rules/forecast { winning_moves }
 import ../rules/samples { cut, diamond }
-import ../rules/jukebox { Arrow }
+import ../rules/jukebox { Arrow, Record }
 import ./set_list { night, night_count }
-import ./shuffle { ShuffleNumber, deal }
+import ./shuffle { ShuffleNumber, deal, skip_easy_numbers }
 
 fn expect_playable(puzzle: Puzzle) {
   slots = puzzle.rack.slots()
@@ -18,9 +18,31 @@ test "a puzzle isn't fair if it can be won without a cut" {
   expect not Puzzle { rack, jukebox: diamond().without(Arrow { from: 1, to: 0 }) }.is_fair()
 }
 
+test "a puzzle isn't fair if one of its records can never play" {
+  stray = Record { mood: 1, picker: :sunny, exits: [0] }
+  jukebox = Jukebox.of(diamond().records + [stray]) else panic("the stray record has an exit")
+  expect not Puzzle { rack: Rack { rows: [2, 3] }, jukebox }.is_fair()
+}
+
 test "every night is playable" { expect_playable(night(each(1..=night_count)).puzzle) }
 
 test "every shuffle is playable" (number: ShuffleNumber) { expect_playable(deal(number)) }
+
+test "a new shuffle has one or two winning cuts from either side, and none at the start" {
+  puzzle = deal(skip_easy_numbers(each(1..=50)))
+  for opener in Patron.all {
+    cuts = winning_moves(puzzle.opening(opener))
+    expect cuts.size is 1 | 2
+    expect cuts.all(move => move is :cut(arrow) and arrow.from != 0)
+  }
+}
+
+// Misty has five winning cuts in number 126, and one at the start in number 43.
+test skip_easy_numbers {
+  42  => 42
+  43  => 44
+  126 => 127
+}
 
 test "a shuffle's number decides its deal" {
   expect deal(7) == deal(7)

@@ -1,9 +1,9 @@
 // Deals a new puzzle for any number, and always the same one, so that it can be shared.
 import random { Rng }
-import ../rules/forecast { winning_moves }
-import ../rules/game { first_record }
+import ../rules/forecast { can_force_win, winning_moves }
+import ../rules/game { Game, first_record }
 import ../rules/jukebox { Jukebox, Patron, Record, strongest_mood }
-import ./puzzle { Puzzle }
+import ./puzzle { Puzzle, is_won_only_by_cutting }
 import ./rack { Rack, Slot }
 
 pub const shuffle_count = 99_999
@@ -18,18 +18,43 @@ const racks: List<Rack> = [
 const two_way_chance = 0.2
 
 pub fn deal(number: ShuffleNumber) -> Puzzle {
+  claim is_won_only_by_cutting(result)
+  claim takes_some_finding(result.opening(:sunny))
+
   var rng = random.new(number)
   rack = racks[rng.below(racks.size)]
   loop {
     jukebox = Jukebox.of(random_records(rack.slots(), edit rng)) else continue
     puzzle = Puzzle { rack, jukebox }
-    if puzzle.is_fair() and is_subtle(puzzle) { return puzzle }
+    if puzzle.is_fair() and is_subtle(puzzle, :sunny) { return puzzle }
+  }
+}
+
+// A loop of zero goes to Misty from either side, so a deal can be easier for her than for Sunny.
+// Such a number is passed over and not dealt afresh, since its address may have been shared.
+pub fn skip_easy_numbers(from: ShuffleNumber) -> ShuffleNumber {
+  claim is_subtle_for_both(result)
+
+  var number = from
+  while not is_subtle(deal(number), :misty) { number = number % shuffle_count + 1 }
+  number
+}
+
+pub spec fn is_subtle_for_both(number: ShuffleNumber) -> Bool {
+  every opener: Patron { takes_some_finding(deal(number).opening(opener)) }
+}
+
+// At most two moves win, and neither cuts an arrow from the first record.
+spec fn takes_some_finding(game: Game) -> Bool {
+  winning = game.moves().filter(move => can_force_win(game.after(move), game.mover()))
+  winning.size <= 2 and every move in winning {
+    if move is :cut(arrow) { arrow.from != first_record }
   }
 }
 
 // A puzzle is too easy if many cuts win, or if one of them just closes a way out of the start.
-fn is_subtle(puzzle: Puzzle) -> Bool {
-  cuts = winning_moves(puzzle.opening(:sunny))
+fn is_subtle(puzzle: Puzzle, opener: Patron) -> Bool {
+  cuts = winning_moves(puzzle.opening(opener))
   cuts.size <= 2 and cuts.all(cut => cut.arrow()?.from != first_record)
 }
 

@@ -3,7 +3,7 @@ import random
 import router
 import ../music/score
 import ../puzzles/selection { Selection }
-import ../puzzles/shuffle { shuffle_count }
+import ../puzzles/shuffle { is_subtle_for_both, shuffle_count, skip_easy_numbers }
 import ../rules/forecast { winning_moves }
 import ../rules/game { Move }
 import ../rules/history { History }
@@ -125,4 +125,8 @@ pub fn select(chosen: Selection) {
   }
 }
 
-pub fn select_at_random() { select(:shuffle(1 + Random.below(shuffle_count))) }
+pub fn select_at_random() {
+  claim before select(chosen) { chosen is :shuffle(number) and is_subtle_for_both(number) }
+
+  select(:shuffle(skip_easy_numbers(1 + Random.below(shuffle_count))))
+}
