@@ -49,6 +49,23 @@ test "a shuffle's number decides its deal" {
   expect deal(7) != deal(8)
 }
 
+// These are the deals that the page first gave. Each record is its mood, its picker and its exits.
+test "an address that has been shared goes on giving the same jukebox" {
+  expect spelled_out(2) == "5S23 -4M04 0S5 4S1246 -7S6 1M3 -1M45"
+  expect spelled_out(3) == "7S12 -6S34 0M035 6S015 -8M37 9M238 -9M34579 -5S4 -7S6 4M78"
+  expect spelled_out(43) == "-2S23 6M4 2S01 5M026 7S1257 -1M236 -5S5 -9M45"
+  expect spelled_out(99_999) == "1S1 -6M34 -7S035 9S0256 -2M1367 -4M8 -8S4589 4M69 2S69 -3M6"
+}
+
+fn spelled_out(number: ShuffleNumber) -> Text {
+  records = deal(number).jukebox.records.map(record => {
+    exits = record.exits.map(to => "{to}").join("")
+    "{record.mood}{record.picker.title[..1]}{exits}"
+  })
+
+  records.join(" ")
+}
+
 // These answers came from a separate program, which was written to search for good nights.
 test "each night has just these winning cuts, from either side" {
   opener = each(Patron.sunny, Patron.misty)

@@ -29,3 +29,8 @@ pub fn Selection.next_night(self) -> Selection? {
   :night(number) = self else return none
   Selection.night(try NightNumber.of(number + 1))
 }
+
+pub proof fn every_number_reads_back(night_number: NightNumber, shuffle_number: ShuffleNumber) {
+  claim Selection.parse("{night_number}", "") == Selection.night(night_number)
+  claim Selection.parse("", "{shuffle_number}") == Selection.shuffle(shuffle_number)
+}
