@@ -1,0 +1,95 @@
+// This runs in the page, and gives it an AudioContext that plays onto a tape. The page's timers and
+// the tape move only when a test waits, so what's recorded doesn't depend on the machine's speed.
+localStorage.clear()
+
+globalThis.tape = (() => {
+  const realSetTimeout = setTimeout.bind(window)
+  const settle = () => new Promise(done => requestAnimationFrame(() => realSetTimeout(done)))
+  const timers = new Map()
+  let lastTimer = 0
+  let pageMs = 0
+  let tapeMs = 0
+  let state = "suspended"
+  let options, context
+
+  performance.now = () => pageMs
+  window.clearTimeout = id => timers.delete(id)
+
+  // Timers run a little late, as a busy browser's do.
+  window.setTimeout = (run, ms = 0) => {
+    timers.set(++lastTimer, { run, due: pageMs + ms + 30 })
+    return lastTimer
+  }
+
+  // It starts out suspended, as it can in a real browser, so the page has to wake it.
+  window.AudioContext = class extends OfflineAudioContext {
+    constructor() {
+      super(2, options.seconds * options.sampleRate, options.sampleRate)
+      context = this
+    }
+
+    get currentTime() { return tapeMs / 1000 }
+    get state() { return state }
+    async resume() { state = "running" }
+  }
+
+  function moveClocksTo(ms) {
+    if (state === "running") tapeMs += ms - pageMs
+    pageMs = ms
+  }
+
+  async function find(selector, text = "") {
+    for (let frame = 0; frame < 600; frame++) {
+      const matches = [...document.querySelectorAll(selector)]
+      const found = matches.find(it => it.textContent.includes(text))
+      if (found) return found
+      await new Promise(requestAnimationFrame)
+    }
+
+    throw new Error(`the page has no ${selector} ${text}`)
+  }
+
+  return {
+    async load(chosen) {
+      options = chosen
+      const opponent = await find("select")
+      opponent.value = "friend"
+      opponent.dispatchEvent(new Event("change", { bubbles: true }))
+      await settle()
+    },
+
+    async click(selector, text) {
+      const element = await find(selector, text)
+      element.dispatchEvent(new PointerEvent("click", { bubbles: true, detail: 1 }))
+      await settle()
+    },
+
+    async wait(seconds) {
+      const end = pageMs + seconds * 1000
+      for (;;) {
+        const [id, timer] = [...timers].sort(([, a], [, b]) => a.due - b.due)[0] ?? []
+        if (!timer || timer.due > end) return moveClocksTo(end)
+        moveClocksTo(timer.due)
+        timers.delete(id)
+        timer.run()
+        await settle()
+      }
+    },
+
+    // Gives each channel's samples in base64, as far as the tape has moved.
+    async render() {
+      if (!context) throw new Error("the page never made an AudioContext")
+      const buffer = await context.startRendering()
+      const length = Math.round(context.currentTime * options.sampleRate)
+      return [0, 1].map(side => {
+        const bytes = new Uint8Array(buffer.getChannelData(side).slice(0, length).buffer)
+        let text = ""
+        for (let at = 0; at < bytes.length; at += 8192) {
+          text += String.fromCharCode.apply(null, bytes.subarray(at, at + 8192))
+        }
+
+        return btoa(text)
+      })
+    },
+  }
+})()
