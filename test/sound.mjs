@@ -21,6 +21,7 @@ const tape = (step, ...values) => chromium.evaluate(`tape.${step}(...${JSON.stri
 const wait = seconds => tape("wait", seconds)
 const cut = (from, to) => tape("click", `#arrow-${from}-${to}`)
 const pressRecord = title => tape("click", ".disc", title)
+const pressButton = label => tape("click", "button", label)
 
 // Records a night with a friend, from its first sound. Whatever the steps are, it mustn't clip.
 async function record(night, seconds, steps) {
@@ -104,4 +105,82 @@ test("a cut makes a short snip", async () => {
 
   assert.ok(sound.level(lead, lead + 0.2) > audible)
   assertSilent(sound, 1, 2)
+})
+
+test("pressing one record over and over doesn't clip", async () => {
+  await record(1, 3, async () => {
+    for (let press = 0; press < 20; press++) {
+      await pressRecord("Confetti")
+      await wait(0.03)
+    }
+
+    await wait(2.4)
+  })
+})
+
+// Two ways to end the first night. Both loops begin with No Reply, which is then the tune.
+const cheerful = { picks: ["Confetti", "Almost"], tempo: 150, tune: [76, _, 74, _, 76, _, 72, _] }
+const heartbroken = { picks: ["Top Down"], tempo: 80, tune: [72, _, 71, _, 72, _, 69, _] }
+
+// The medley begins one second into the recording.
+async function reach(ending) {
+  await cut(0, 1)
+  await pressButton("Cut nothing")
+  for (const title of ["No Reply", ...ending.picks]) await pressRecord(title)
+  await wait(1)
+  await pressRecord("No Reply")
+}
+
+for (const [name, ending] of Object.entries({ cheerful, heartbroken })) {
+  test(`a ${name} medley goes through all its chords with no gap, and keeps time`, async () => {
+    const bar = 240 / ending.tempo
+    const sound = await record(1, 1 + 8 * bar, async () => {
+      await reach(ending)
+      await wait(8 * bar)
+    })
+
+    assertAudible(sound, 1 + lead, 1 + 8 * bar)
+
+    // Six bars on, the first song comes round over the first chord.
+    for (const start of [1 + lead, 1 + lead + 6 * bar]) {
+      assertPlays(sound, { start, tempo: ending.tempo }, melody, ending.tune)
+    }
+  })
+}
+
+test("a pause cuts the bar short, and playing on starts that bar at once", async () => {
+  const sound = await record(1, 6, async () => {
+    await reach(heartbroken)
+    await wait(0.3)
+    await pressButton("Pause medley")
+    await wait(1.5)
+    await pressButton("Play medley")
+    await wait(3.2)
+  })
+
+  assertSilent(sound, 2.6, 2.8)
+  assertPlays(sound, { start: 2.8 + lead, tempo: heartbroken.tempo }, melody, heartbroken.tune)
+})
+
+test("bars don't pile up while the browser holds the audio", async () => {
+  const sound = await record(1, 7, async () => {
+    await reach(cheerful)
+    await tape("interruptAudio", 20)
+    await tape("freezePage", 6)
+  })
+
+  assertAudible(sound, 1 + lead, 2.5)
+  assertSilent(sound, 5, 7)
+})
+
+test("a page that was frozen goes on from the next bar, and skips none", async () => {
+  const sound = await record(1, 10, async () => {
+    await reach(cheerful)
+    await tape("freezePage", 5)
+    await wait(4)
+  })
+
+  const { tempo } = cheerful
+  assertPlays(sound, { start: 6 + lead, tempo }, melody, [77, 72, 69, 72, 77, 79, 77, _])
+  assertPlays(sound, { start: 7.6 + lead, tempo }, [67, 88], [67, 71, 74, _, 72, 71, _, _])
 })

@@ -30,7 +30,11 @@ globalThis.tape = (() => {
 
     get currentTime() { return tapeMs / 1000 }
     get state() { return state }
-    async resume() { state = "running" }
+
+    async resume() {
+      if (state === "interrupted") throw new DOMException("Audio is in use.", "InvalidStateError")
+      state = "running"
+    }
   }
 
   function moveClocksTo(ms) {
@@ -69,11 +73,23 @@ globalThis.tape = (() => {
       for (;;) {
         const [id, timer] = [...timers].sort(([, a], [, b]) => a.due - b.due)[0] ?? []
         if (!timer || timer.due > end) return moveClocksTo(end)
-        moveClocksTo(timer.due)
+        moveClocksTo(Math.max(timer.due, pageMs))
         timers.delete(id)
         timer.run()
         await settle()
       }
+    },
+
+    // The page goes on while the tape stands still, as during a phone call.
+    async interruptAudio(seconds) {
+      state = "interrupted"
+      await this.wait(seconds)
+      state = "running"
+    },
+
+    // The tape goes on while none of the page's timers run.
+    freezePage(seconds) {
+      moveClocksTo(pageMs + seconds * 1000)
     },
 
     // Gives each channel's samples in base64, as far as the tape has moved.
