@@ -146,6 +146,16 @@ pub proof fn a_repeat_ends_the_game(game: Game, arrow: Arrow) {
   }
 }
 
+// Whatever played before the repeated record has no part in the loop, its total or the winner.
+pub proof fn only_the_loop_counts(game: Game, arrow: Arrow, start: Int) {
+  require game.allows(:follow(arrow)), game.played.get(start) == arrow.to
+
+  spec ended = game.after(:follow(arrow))
+  spec total = game.played[start..].sum(id => Int(game.jukebox.records[id].mood))
+  claim ended.final_loop() == game.played[start..] and ended.total() == total
+  claim ended.winner() == if total > 0 { Patron.sunny } else { Patron.misty }
+}
+
 pub proof fn each_patron_has_one_turn_to_cut(
   jukebox: Jukebox,
   opener: Patron,

@@ -89,6 +89,14 @@ pub fn Jukebox.without(self, cut: Arrow) -> Jukebox {
 
 // Turns every record over to its B-side, which sets Misty the puzzle that Sunny had.
 pub fn Jukebox.flipped(self) -> Jukebox {
+  claim result.records.size == @records.size
+  claim every id, record in @records {
+    b_side = result.records[id]
+    b_side.mood + record.mood == 0
+      and b_side.picker != record.picker
+      and b_side.exits == record.exits
+  }
+
   Jukebox {
     records: @records.map(record => {
       Record { mood: -record.mood, picker: record.picker.rival(), exits: record.exits }
