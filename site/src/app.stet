@@ -1,8 +1,10 @@
 import widgets/toasts
 import widgets/tooltips
 import ./music/speaker { Speaker, WebSpeaker }
+import ./state/awards
 import ./state/keys
 import ./state/play
+import ./state/sound
 import ./views/booth { Booth }
 import ./views/cabinet { Cabinet }
 import ./views/controls { Controls }
@@ -12,6 +14,16 @@ import ./views/story { Story }
 import ./views/verdict { Verdict }
 
 with Speaker = WebSpeaker {}
+
+// These cover every handler and task, including any that's added later.
+claim before Speaker.queue(_) { not sound.is_muted }
+
+claim before awards.hang(award) {
+  play.game.winner() == award.side
+    and award.side == play.seats.side
+    and play.seats.rival != :friend
+    and (award.metal == :silver or play.seats.rival == :full)
+}
 
 view Page() {
   <div class="room dark" on.keydown={keys.press(event)}>

@@ -4,8 +4,8 @@ import router
 import ../music/score
 import ../puzzles/selection { Selection }
 import ../puzzles/shuffle { is_subtle_for_both, shuffle_count, skip_easy_numbers }
-import ../rules/forecast { winning_moves }
-import ../rules/game { Move }
+import ../rules/forecast { can_force_win, winning_moves }
+import ../rules/game { Game, Move }
 import ../rules/history { History }
 import ../rules/jukebox { Patron }
 import ../rules/opponent
@@ -62,6 +62,11 @@ pub fn make(move: Move) {
 }
 
 fn advance(move: Move) {
+  // However a move is made for the full-strength opponent, it keeps a win if there is one.
+  proved require if @seats.rival == :full and @game.mover() != @seats.side {
+    keeps_any_win(@game, move)
+  }
+
   if not @history.play(move) { return }
   @is_hinting = false
   if award() is some(won) { awards.hang(won) }
@@ -70,6 +75,12 @@ fn advance(move: Move) {
   } else if move is :cut(_) {
     sound.play_now(score.snip())
   }
+}
+
+spec fn keeps_any_win(position: Game, move: Move) -> Bool {
+  mover = position.mover()
+  position.allows(move)
+    and (can_force_win(position.after(move), mover) or not can_force_win(position, mover))
 }
 
 pub fn listen_to(id: Int) { sound.play_now(score.phrase(@game.jukebox.records[id].mood)) }
