@@ -28,13 +28,20 @@ pub fn pick(tab: BrowserTab, records: [Int]) {
   for id in records { tab.click(css("#record-{id}")) }
 }
 
-// As Sunny, wins the first night whatever the page's Misty cuts.
-pub fn beat_the_house(tab: BrowserTab) {
+// The page's only winning cut then leaves no way out of the loop of records 0 and 1.
+pub fn lose_by_passing(tab: BrowserTab) {
+  tab.click("Cut nothing")
+  wait(10s)
+  pick(tab, [0])
+}
+
+// Wins the first night whatever the page's patron cuts.
+pub fn beat_the_house(tab: BrowserTab, side: Str = "Sunny") {
   cut(tab, 0, 1)
   wait(10s)
-  while tab.is_visible("Sunny, pick a record") {
+  while tab.is_visible("{side}, pick a record") {
     best = ["2-4", "4-3", "2-3", "1-2", "1-0"].first_where(arrow => is_safe(tab, arrow))
-    tab.click(css("#arrow-{best else panic("Sunny has a way to win")}"))
+    tab.click(css("#arrow-{best else panic("there is a way to win")}"))
     wait(10s)
   }
 }

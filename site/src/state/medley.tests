@@ -1,4 +1,4 @@
-import test_tabs { BrowserTab, css, wait }
+import test_tabs { BrowserTab, css, open_tab, wait }
 import ../music/score { Bar, medley_bar, phrase, snip }
 import ../music/speaker { Speaker }
 import ../steps { SilentSpeaker, cut, open_with_friend, pick }
@@ -62,4 +62,22 @@ test "the sound stays off after a reload, until it's turned on" {
   tab.click("Turn sound on")
   pick(tab, [3])
   expect heard() == [phrase(8)]
+}
+
+test "turning the sound off in another tab stops this one's medley" {
+  _ = win_as_sunny()
+  other = open_tab("/")
+  hushes = Speaker.hush.calls.size
+  other.click("Turn sound off")
+  wait(1m)
+  expect Speaker.hush.calls.size == hushes + 2 and heard().size == 6
+}
+
+test "a record's phrase can't break into the medley, but can be heard while that's paused" {
+  tab = win_as_sunny()
+  pick(tab, [4])
+  expect heard().size == 6
+  tab.click("Pause medley")
+  pick(tab, [4])
+  expect heard()[6..] == [phrase(5)]
 }

@@ -1,6 +1,8 @@
+import json
 import test_tabs { BrowserTab, css, open_tab }
 import ../music/speaker { Speaker }
-import ../steps { SilentSpeaker, beat_the_house, cut, open_with_friend, pick }
+import ../state/awards { Award }
+import ../steps { SilentSpeaker, beat_the_house, cut, lose_by_passing, open_with_friend, pick }
 
 with test_tabs, Speaker = SilentSpeaker {}
 
@@ -49,12 +51,17 @@ test "an unaided win at full strength earns gold, for that side only" {
 
 test "a hint, an undo or a weaker opponent makes it silver" {
   tab = open_tab("/")
-  match each("hint", "undo", "tipsy") {
+  match each("hint", "undo", "go back", "regular", "tipsy") {
     "hint" => tab.click("Hint")
     "undo" => {
       cut(tab, 2, 3)
       tab.click("Undo")
     }
+    "go back" => {
+      lose_by_passing(tab)
+      tab.click("Go back to it")
+    }
+    "regular" => tab.type("Opponent", "A regular")
     else => tab.type("Opponent", "Tipsy")
   }
 
@@ -81,4 +88,31 @@ test "a game with a friend earns nothing, but leads on to the next night" {
   expect first_night_note(tab) == "5 records"
   tab.click("Next night")
   expect tab.is_visible("Night 2 · Happy Hour")
+}
+
+test "two tabs that are open at once both keep their awards" {
+  (sunny, misty) = (open_tab("/"), open_tab("/"))
+  misty.click("Play as Misty")
+  beat_the_house(sunny)
+  beat_the_house(misty, side: "Misty")
+  expect sunny.is_visible("Sunny wins") and misty.is_visible("Misty wins")
+  later = open_tab("/")
+  for side in ["Sunny", "Misty"] {
+    later.click("Play as {side}")
+    expect first_night_note(later) == "5 records · won gold"
+  }
+}
+
+test "the page opens at the first night that's still to win, or else at the last" {
+  (missing, billing) = each((4, "Night 4 · Dealer’s Choice"), (0, "Night 10 · Closing Time"))
+  won = List.filled_by(10, i => i + 1).filter(night => night != missing)
+  tab = open_tab("/")
+  tab.store(:local, "awards", json.encode(won.map(night => Award {
+    night,
+    side: :sunny,
+    metal: :silver,
+  })))
+
+  tab.reload()
+  expect tab.is_visible(billing)
 }

@@ -1,6 +1,6 @@
 import test_tabs { BrowserTab, css, open_tab, wait }
 import ../music/speaker { Speaker }
-import ../steps { SilentSpeaker, cut, open_with_friend, pick }
+import ../steps { SilentSpeaker, cut, lose_by_passing, open_with_friend, pick }
 
 with test_tabs, Speaker = SilentSpeaker {}
 
@@ -82,9 +82,7 @@ test "going back passes over later choices, and stops just before the deciding o
 
 test "a pass can be the deciding choice, and going back to it takes back the opponent's cut too" {
   tab = open_tab("/")
-  tab.click("Cut nothing")
-  wait(10s)
-  pick(tab, [0])
+  lose_by_passing(tab)
   expect tab.is_visible("Turn 1: Sunny cut nothing.") and tab.count(css(".star")) == 0
   tab.click("Go back to it")
   wait(10s)
