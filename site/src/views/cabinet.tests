@@ -1,0 +1,92 @@
+// Plays whole games on the page, beside a plain model that shares none of the rules' code.
+import random
+import test_tabs { BrowserTab, css }
+import ../music/speaker { Speaker }
+import ../puzzles/set_list { night, night_count }
+import ../rules/jukebox { Record }
+import ../steps { SilentSpeaker, open_with_friend }
+
+with test_tabs, Speaker = SilentSpeaker {}
+
+// Each turn is an arrow, or none for a pass. The first two are the cuts.
+data Model { records: List<Record>, sunny_opens: Bool, turns: List<(Int, Int)?> = [] }
+
+fn Model.path(self) -> List<Int> {
+  var path: List<Int> = [0]
+  for number, turn in @turns {
+    if number >= 2 and turn is some((_, to)) { path.push(to) }
+  }
+
+  path
+}
+
+fn Model.current(self) -> Int { @path().last() else panic("a path has its first record") }
+
+fn Model.exits(self, from: Int) -> List<(Int, Int)> {
+  @records[from].exits.map(to => (from, to)).filter(arrow => not @turns.has(arrow))
+}
+
+// It's empty until a record has come up again.
+fn Model.loop_moods(self) -> List<Int> {
+  path = @path()
+  start = path.find(@current()) else panic("the current record is on the path")
+  path[start..path.size - 1].map(id => Int(@records[id].mood) * if @sunny_opens { 1 } else { -1 })
+}
+
+fn Model.choices(self) -> List<(Int, Int)?> {
+  if not @loop_moods().is_empty() { return [] }
+  if @turns.size >= 2 { return @exits(@current()).map(arrow => some(arrow)) }
+  var choices: List<(Int, Int)?> = [none]
+  for from in 0..@records.size {
+    if @exits(from).size > 1 { choices += @exits(from).map(arrow => some(arrow)) }
+  }
+
+  choices
+}
+
+fn Model.headline(self) -> Text {
+  moods = @loop_moods()
+  if not moods.is_empty() {
+    return if moods.sum() > 0 { "Sunny wins" } else { "Misty wins" }
+  }
+
+  (opener, other) = if @sunny_opens { ("Sunny", "Misty") } else { ("Misty", "Sunny") }
+  match @turns.size {
+    0 => "{opener}, cut one arrow"
+    1 => "{other}, cut one arrow"
+    else => "{if @records[@current()].picker == :sunny { opener } else { other }}, pick a record"
+  }
+}
+
+fn expect_agreement(tab: BrowserTab, model: Model) {
+  expect tab.texts(css(".marquee h2")) == [model.headline()]
+  arrows = model.choices().filter_map(choice => choice).map(((from, to)) => "#arrow-{from}-{to}")
+  expect tab.count(css(".wire[role=button]")) == arrows.size
+  expect arrows.all(arrow => tab.count(css("{arrow}[role=button]")) == 1)
+  expect tab.count(css(".disc.looped")) == model.loop_moods().size
+}
+
+fn numbers_in(tab: BrowserTab, selector: Str) -> List<Int> {
+  tab.texts(css(selector)).filter_map(text => text.replace("= ", "").replace("−", "-").to_int())
+}
+
+test "on every night, the page offers the same moves and names the same winner as the model" {
+  number = each(1..=night_count)
+  (sunny_opens, seed) = each((true, number), (false, -number))
+  var rng = random.new(seed)
+  tab = open_with_friend()
+  tab.visit("/?night={number}")
+  if not sunny_opens { tab.click("Play as Misty") }
+  var model = Model { records: night(number).puzzle.jukebox.records, sunny_opens }
+  loop {
+    expect_agreement(tab, model)
+    choices = model.choices()
+    if choices.is_empty() { break }
+    choice = choices[rng.below(choices.size)]
+    tab.click(if choice is some((from, to)) { css("#arrow-{from}-{to}") } else { "Cut nothing" })
+    model.turns.push(choice)
+  }
+
+  expect numbers_in(tab, ".sum li:not(.total) strong") == model.loop_moods()
+  expect numbers_in(tab, ".sum .total strong") == [model.loop_moods().sum()]
+}
