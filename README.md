@@ -4,10 +4,11 @@ A jukebox duel, on a web page that synthesizes its own sound. Sunny wants to cel
 
 It's written in Stet, whose pages are experimental. It has been tried only in Chromium.
 
-    stet run --watch    # serves it on port 8080, and needs Node 22.15 or later
-    stet test           # runs the tests, a few of them in Chromium
-    stet prove          # proves the claims
-    stet release        # writes the site to site/dist
+    stet run --watch       # serves it on port 8080, and needs Node 22.15 or later
+    stet test              # runs the tests, a few of them in Chromium
+    stet test --scripts    # also records the built page's sound, and measures it
+    stet prove             # proves the claims
+    stet release           # writes the site to site/dist
 
 ## How to play
 
@@ -24,25 +25,45 @@ Tab and Enter reach the arrows and records. H gives a hint, U undoes, R starts o
 - **A total of exactly zero goes to Misty,** since the brief has only two endings.
 - **You cut first,** and every jukebox can be won from there.
 - **The choice that made the ending unavoidable** is the earliest one after which the winner could always force a win. That's the loser's last slip, or else the winner's opening cut. If the game was settled before its last turn, so that not even a slip could change it, the list of turns says where.
+- **A shuffle's address always gives the same jukebox.** Since zero goes to Misty from either side, about one in twenty is too easy for her. The Shuffle button passes over those numbers, but their addresses still open.
+- **Advice names up to two winning moves,** and lights the arrows of them all.
 
 ## The rules, and what's proved
 
 These are proved for every jukebox and every game, in site/src/rules.
 
 - Every record always keeps at least one exit.
-- Each patron has one turn to cut, before anything plays, and a cut removes only its own arrow.
-- Play follows the arrows that are left, and the label decides who picks. Nobody is ever stuck, and the game ends at the first record that comes up again.
+- Each patron has one turn to cut, before anything plays. They may pass, or cut any arrow that isn't its record's last exit. A cut removes only its own arrow, and no move changes a mood or a label.
+- Play may follow any arrow that's left from the latest record, and no other, and the label decides who picks. Nobody is ever stuck, and the game ends at the first record that comes up again.
 - Only the records inside the final loop count. Sunny wins exactly when their total is more than zero.
-- The opponent makes only legal moves. At full strength, it chooses a winning arrow whenever its position has one, and likewise a winning cut.
-- The winner had a forced win at every point after the choice that's named as deciding, and no earlier choice is like that. If it's called a slip, then the loser made it, and each move that's offered in its place would have forced a win.
+- The opponent makes only legal moves. At full strength, it chooses a winning arrow whenever its position has one, and likewise a winning cut. If it has none, it plays on where it can, and leaves its rival the most ways to slip on the very next turn.
+- The winner had a forced win at every point after the choice that's named as deciding, and no earlier choice is like that. If it's called a slip, then the loser made it, and the moves that are found in its place are exactly those that would have forced a win.
+- After the turn that's found to seal the ending, no line of play could change the winner, and no earlier turn is like that.
+- Going back to a turn keeps the earlier turns, and restores the position just as it was. The turn that's found for an undo is the latest on which the given patrons had a choice.
+- Turning a jukebox over for Misty reverses every mood and label, and keeps every arrow.
+
+These are proved about the page's state, in app.stet and state/play.stet. They rest on Stet's experimental model of a page.
+
+- Every move that the page makes for the full-strength opponent keeps a win if it has one.
+- Nothing is sent to the speaker while the sound is off.
+- An award is given only when your side has beaten the page, and a gold one only at full strength. That a win does earn one, and that a hint or an undo makes it silver, are only tested.
+
+A shuffle is checked each time that it's dealt, and dealing goes on until one passes. It's proved that those checks ensure the following.
+
+- Every shuffle can be won from either side, and not by passing.
+- One that the Shuffle button picks has at most two winning cuts from either side, and neither is an arrow from the first record.
+
+No proof rules out a panic, or says that dealing ends. slow/every_shuffle.stet deals all 99,999 shuffles. It takes minutes, so it isn't among the tests, and should be run after any change to dealing.
 
 These are only tested.
 
-- The page draws and words those answers correctly, and passes the chosen strength to the opponent.
-- The ten nights can be won from either side, and not by passing. A shuffle is checked for that each time that it's dealt, and it's only tested that dealing finds one.
-- The turn after which not even a slip could change the winner.
-- The notes of the phrases and medleys, and when they start and stop. The synthesizer is run in a browser, but no test hears what it sounds like.
-- Undo, awards, addresses, the keyboard and the phone's layout.
+- The page draws and words the rules' answers correctly, and its buttons pass them the right move or turn. One game of each night, from each side, is compared with a plain model of the rules.
+- The ten nights can be won from either side, and not by passing.
+- Every record of a puzzle can be reached, and arrows join only neighbors. Four shuffles are written out, to catch a change in what an address deals.
+- The weaker opponents do slip, and the tipsy one more often.
+- The notes of the phrases and medleys, and when they start and stop.
+- The sound itself. test/sound.mjs records the built page in Chromium, on a simulated clock. All 19 phrases, the snip and one medley of each kind can be heard and don't clip. It also checks the tunes of a few bars, and that a medley keeps time and falls silent when it's paused. Nothing judges the balance of the mix.
+- Hints, undo, addresses, the keyboard and the phone's layout.
 
 ## The code
 
