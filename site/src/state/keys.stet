@@ -15,6 +15,7 @@ pub const commands: List<Command<Shortcut>> = [
 var listener = shortcuts.Listener()
 
 pub fn press(key: KeyEvent) {
+  if key.repeat { return }
   shortcut = @listener.press(key, commands) else return
   match shortcut {
     :hint => if play.is_persons_turn { play.show_hint() }

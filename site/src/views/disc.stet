@@ -42,8 +42,8 @@ pub view Disc(game: Game, id: Int, center: Point, is_upright: Bool) {
     tabindex="0"
     aria-label={@description}
     on.click={press()}
-    on.keydown.enter={press()}
-    on.keydown.space.prevent={press()}
+    on.keydown.enter={if not event.repeat { press() }}
+    on.keydown.space.prevent={if not event.repeat { press() }}
   >
     <circle class="halo" r="72"/>
     <Vinyl/>

@@ -51,8 +51,8 @@ pub view Wire(game: Game, arrow: Arrow, pose: Pose) {
     tabindex={if @look == :cuttable { 0 } else { -1 }}
     aria-label={@label}
     on.click={press()}
-    on.keydown.enter={press()}
-    on.keydown.space.prevent={press()}
+    on.keydown.enter={if not event.repeat { press() }}
+    on.keydown.space.prevent={if not event.repeat { press() }}
   >
     <rect class="reach" x="-48" y="-21" width="96" height="42" rx="21"/>
     if @look == :cut {
