@@ -19,3 +19,37 @@ test "a reload in the middle of a rematch stays on the same night" {
   tab.reload()
   expect tab.texts(css(".billing")) == ["Night 1 · Opening Time"]
 }
+
+test "however a game was begun, its address gives that jukebox in any browser" {
+  (side, other_side) = each(("Sunny", "Misty"), ("Misty", "Sunny"))
+  tab = open_tab("/")
+  tab.click("Play as {side}")
+  beat_the_house(tab, side: side)
+  tab.visit("/")
+  match each("move", "side", "opponent", "night", "shuffle") {
+    "move" => tab.click("Cut nothing")
+    "side" => tab.click("Play as {other_side}")
+    "opponent" => tab.type("Opponent", "Tipsy")
+    "night" => {
+      tab.click("Set list")
+      tab.click(css(".night", showing: "Slow Dance"))
+    }
+    else => tab.click("Shuffle")
+  }
+
+  jukebox = css(".billing, .disc, .seat[aria-pressed=true]")
+  friend = open_tab("/", browser: "phone")
+  for last_played in [side, other_side] {
+    friend.visit("/")
+    friend.click("Play as {last_played}")
+    friend.visit(tab.address())
+    expect friend.texts(jukebox) == tab.texts(jukebox)
+  }
+}
+
+test "an address with no side, or a broken one, opens from the side that was last played" {
+  tab = open_tab("/")
+  tab.click("Play as Misty")
+  tab.visit(each("/?shuffle=2", "/?shuffle=2&side=rainy"))
+  expect tab.is_visible("Shuffle no. 2") and tab.is_visible("Misty, cut one arrow")
+}
