@@ -25,7 +25,8 @@ Tab and Enter reach the arrows and records. H gives a hint, U undoes, R starts o
 - **A total of exactly zero goes to Misty,** since the brief has only two endings.
 - **You cut first,** and every jukebox can be won from there.
 - **The choice that made the ending unavoidable** is the earliest one after which the winner could always force a win. That's the loser's last slip, or else the winner's opening cut. If the game was settled before its last turn, so that not even a slip could change it, the list of turns says where.
-- **A shuffle's address always gives the same jukebox.** Since zero goes to Misty from either side, about one in twenty is too easy for her. The Shuffle button passes over those numbers, but their addresses still open.
+- **An address names the puzzle and the side,** once a game has begun, so it gives everyone the same jukebox. One with no side opens from the side that you last chose, and a bare one opens the first night that you haven't won.
+- **About one shuffle in twenty is too easy for Misty,** since zero goes to her from either side. The Shuffle button passes over those numbers, but their addresses still open.
 - **Advice names up to two winning moves,** and lights the arrows of them all.
 
 ## The rules, and what's proved

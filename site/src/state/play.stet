@@ -1,6 +1,5 @@
 // The game that's on the jukebox.
 import random
-import router
 import ../music/score
 import ../puzzles/selection { Selection }
 import ../puzzles/shuffle { is_subtle_for_both, shuffle_count, skip_easy_numbers }
@@ -10,6 +9,7 @@ import ../rules/history { History }
 import ../rules/jukebox { Patron }
 import ../rules/opponent
 import ../rules/review { Review }
+import ./address
 import ./awards { Award, Metal }
 import ./saved { Seats }
 import ./sound
@@ -18,7 +18,7 @@ import ./sound
 const thinking_time = 1800ms
 
 // A game keeps its own copy of the seats, so that a change in another tab can't disturb it.
-pub var seats = saved.seats
+pub var seats = Seats { ..saved.seats, side: address.linked_side() else saved.seats.side }
 pub var selection = first_selection()
 pub var puzzle = @selection.puzzle()
 pub var history = History(@puzzle.opening(@seats.side))
@@ -51,8 +51,7 @@ pub fn award() -> Award? {
 }
 
 fn first_selection() -> Selection {
-  linked = Selection.parse(router.query("night") else "", router.query("shuffle") else "")
-  linked else :night(awards.first_night_to_win(saved.seats.side))
+  address.linked_selection() else :night(awards.first_night_to_win(@seats.side))
 }
 
 pub fn can_make(move: Move) -> Bool { @is_persons_turn and @game.allows(move) }
@@ -69,6 +68,9 @@ fn advance(move: Move) {
 
   if not @history.play(move) { return }
   @is_hinting = false
+
+  // A bare address is left alone until the game begins, so that it can be bookmarked.
+  if @history.moves.size == 1 { address.show(@selection, @seats.side) }
   if award() is some(won) { awards.hang(won) }
   if not @game.is_cutting() and not @game.is_over() {
     listen_to(@game.current())
@@ -116,6 +118,7 @@ pub fn start_over() {
   @history = History(@puzzle.opening(@seats.side))
   @had_help = false
   @is_hinting = false
+  address.show(@selection, @seats.side)
   sound.hush()
 }
 
@@ -130,10 +133,6 @@ pub fn select(chosen: Selection) {
   @selection = chosen
   @puzzle = chosen.puzzle()
   start_over()
-  match chosen {
-    :night(number) => router.replace("?night={number}")
-    :shuffle(number) => router.replace("?shuffle={number}")
-  }
 }
 
 pub fn select_at_random() {

@@ -18,7 +18,7 @@ test "picking a night in the middle of a game starts afresh, and its address bri
   cut(tab, 11, 12)
   tab.click("Set list")
   tab.click(css(".night", showing: "Two for the Road"))
-  expect tab.is_visible("Sunny, cut one arrow") and tab.address() == "/?night=3"
+  expect tab.is_visible("Sunny, cut one arrow") and tab.address() == "/?night=3&side=sunny"
   tab.reload()
   expect tab.texts(css(".disc .mood")) == ["−7", "−9", "−8", "+2", "−3", "+9", "+3"]
 }
@@ -42,7 +42,7 @@ test "an unaided win at full strength earns gold, for that side only" {
   tab = open_tab("/")
   beat_the_house(tab)
   expect tab.is_visible("A gold record!")
-  tab.reload()
+  tab.visit("/")
   expect tab.is_visible("Night 2 · Happy Hour")
   expect first_night_note(tab) == "5 records · won gold"
   tab.click("Play as Misty")
