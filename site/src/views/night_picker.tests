@@ -116,3 +116,12 @@ test "the page opens at the first night that's still to win, or else at the last
   tab.reload()
   expect tab.is_visible(billing)
 }
+
+test "going back from the set list by the night that's being played keeps its game" {
+  tab = open_with_friend()
+  cut(tab, 0, 1)
+  tab.click("Set list")
+  tab.click(css(".night", showing: "Opening Time"))
+  expect tab.count(css("dialog")) == 0
+  expect tab.texts(css(".deed")) == ["Sunny cut Cold Coffee → Almost"]
+}
