@@ -98,3 +98,25 @@ test "a game survives a press on your own seat, and a change of seats in another
   wait(1m)
   expect tab.is_visible("Misty, cut one arrow")
 }
+
+test "nothing that leaves the puzzle and the seats as they are takes away a turn" {
+  tab = open_with_friend()
+  tab.visit(each("/?night=2&side=sunny", "/?night=3&side=misty"))
+  tab.click("Cut nothing")
+  turns = tab.texts(css(".deed"))
+  match each("night", "seat", "opponent", "set list", "help", "sound", "hint") {
+    "night" => {
+      tab.click("Set list")
+      tab.click(css(".night[aria-pressed=true]"))
+    }
+    "seat" => tab.click(css(".seat[aria-pressed=true]"))
+    "opponent" => tab.type("Opponent", "A friend, on this device")
+    "set list" => tab.click("Set list")
+    "help" => tab.click("Help")
+    "sound" => tab.click("Turn sound off")
+    else => tab.click("Hint")
+  }
+
+  tab.press("escape")
+  expect turns.size == 1 and tab.texts(css(".deed")) == turns
+}
