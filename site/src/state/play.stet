@@ -130,6 +130,7 @@ pub fn change_seats(chosen: Seats) {
 }
 
 pub fn select(chosen: Selection) {
+  if chosen == @selection and not @game.is_over() { return }
   @selection = chosen
   @puzzle = chosen.puzzle()
   start_over()

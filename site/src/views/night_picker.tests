@@ -125,3 +125,11 @@ test "going back from the set list by the night that's being played keeps its ga
   expect tab.count(css("dialog")) == 0
   expect tab.texts(css(".deed")) == ["Sunny cut Cold Coffee → Almost"]
 }
+
+test "once a night is over, picking it again starts it afresh" {
+  tab = open_tab("/")
+  lose_by_passing(tab)
+  tab.click("Set list")
+  tab.click(css(".night", showing: "Opening Time"))
+  expect tab.is_visible("Sunny, cut one arrow")
+}
