@@ -1,4 +1,4 @@
-import test_tabs { BrowserTab, css, open_tab, wait }
+import test_tabs { BrowserTab, becomes_true, css, open_tab, wait }
 import ../music/score { Bar, medley_bar, phrase, snip }
 import ../music/speaker { Speaker }
 import ../steps { SilentSpeaker, cut, open_with_friend, pick }
@@ -80,4 +80,13 @@ test "a record's phrase can't break into the medley, but can be heard while that
   tab.click("Pause medley")
   pick(tab, [4])
   expect heard()[6..] == [phrase(5)]
+}
+
+// The seventh night opens with You Left, whose last note begins after 1.7 seconds.
+test "the opponent doesn't cut off the last note of the slowest phrase" {
+  tab = open_tab("/?night=7")
+  tab.click("Cut nothing")
+  expect becomes_true(5s, () => heard() == [phrase(-9)])
+  wait(2s)
+  expect heard().size == 1
 }
