@@ -1,6 +1,7 @@
 import test_tabs { BrowserTab, becomes_true, css, open_tab, wait }
 import ../music/score { Bar, medley_bar, phrase, snip }
 import ../music/speaker { Speaker }
+import ../puzzles/set_list { night_count }
 import ../steps { SilentSpeaker, cut, open_with_friend, pick }
 
 with test_tabs, Speaker = SilentSpeaker {}
@@ -89,4 +90,21 @@ test "the opponent doesn't cut off the last note of the slowest phrase" {
   expect becomes_true(5s, () => heard() == [phrase(-9)])
   wait(2s)
   expect heard().size == 1
+}
+
+test "on every night and from either side, the opponent hears each record out before it picks" {
+  tab = open_tab("/?night={each(1..=night_count)}&side={each("sunny", "misty")}")
+  tab.click("Cut nothing")
+  expect becomes_true(5s, () => heard().size == 1)
+  while tab.count(css(".verdict")) == 0 {
+    if not tab.has_text(css(".marquee h2"), "is choosing") {
+      tab.click(css(".strip:last-child"))
+      continue
+    }
+
+    (bars, hushes) = (heard(), Speaker.hush.calls.size)
+    wait(bars[bars.size - 1].length)
+    expect Speaker.hush.calls.size == hushes
+    expect becomes_true(1s, () => heard().size > bars.size)
+  }
 }
