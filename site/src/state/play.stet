@@ -1,6 +1,6 @@
 // The game that's on the jukebox.
 import random
-import ../music/score
+import ../music/score { Bar }
 import ../puzzles/selection { Selection }
 import ../puzzles/shuffle { is_subtle_for_both, shuffle_count, skip_easy_numbers }
 import ../rules/forecast { can_force_win, winning_moves }
@@ -14,8 +14,8 @@ import ./awards { Award, Metal }
 import ./saved { Seats }
 import ./sound
 
-// This is about as long as a phrase, so that each record is heard.
-const thinking_time = 1800ms
+const least_thinking_time = 1800ms
+const pause_after_phrase = 100ms
 
 // A game keeps its own copy of the seats, so that a change in another tab can't disturb it.
 pub var seats = Seats { ..saved.seats, side: address.linked_side() else saved.seats.side }
@@ -85,16 +85,24 @@ spec fn keeps_any_win(position: Game, move: Move) -> Bool {
     and (can_force_win(position.after(move), mover) or not can_force_win(position, mover))
 }
 
-pub fn listen_to(id: Int) { sound.play_now(score.phrase(@game.jukebox.records[id].mood)) }
+fn phrase_of(id: Int) -> Bar { score.phrase(@game.jukebox.records[id].mood) }
+
+pub fn listen_to(id: Int) { sound.play_now(phrase_of(id)) }
 
 task answer {
   run while not @is_persons_turn and not @game.is_over()
   restart on @history
 
-  await sleep(thinking_time)
+  await sleep(thinking_time())
   strength = @seats.rival.strength else return
   var rng = random.new(Random.below(Int.max_value()))
   advance(opponent.choose(@game, strength, edit rng))
+}
+
+// The opponent hears a record out before it picks the next one.
+fn thinking_time() -> Duration {
+  if @game.is_cutting() { return least_thinking_time }
+  max(least_thinking_time, phrase_of(@game.current()).length + pause_after_phrase)
 }
 
 pub fn show_hint() {
