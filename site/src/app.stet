@@ -20,6 +20,8 @@ claim before Speaker.queue(_) { not sound.is_muted }
 
 claim before awards.hang(award) {
   play.game.winner() == award.side
+    and play.selection is :night(number)
+    and award.night == number
     and award.side == play.seats.side
     and play.seats.rival != :friend
     and (award.metal == :silver or play.seats.rival == :full)

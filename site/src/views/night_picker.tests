@@ -1,5 +1,5 @@
 import json
-import test_tabs { BrowserTab, css, open_tab }
+import test_tabs { BrowserTab, css, open_tab, wait }
 import ../music/speaker { Speaker }
 import ../state/awards { Award }
 import ../steps { SilentSpeaker, beat_the_house, cut, lose_by_passing, open_with_friend, pick }
@@ -88,6 +88,26 @@ test "a game with a friend earns nothing, but leads on to the next night" {
   expect first_night_note(tab) == "5 records"
   tab.click("Next night")
   expect tab.is_visible("Night 2 · Happy Hour")
+}
+
+fn win_by_hints(tab: BrowserTab) {
+  while not tab.is_visible("Sunny wins") {
+    tab.click("Hint")
+    tab.click(css(".wire:nth-child(1 of .advised)"))
+    wait(30s)
+  }
+}
+
+test "each win is hung under its own night beside the others, and a shuffle's isn't hung" {
+  tab = open_tab("/")
+  for address in ["/?night=3", "/?night=2", "/?shuffle=4"] {
+    tab.visit(address)
+    win_by_hints(tab)
+  }
+
+  tab.click("Set list")
+  expect tab.texts(css(".night")).filter(night => night.contains("won"))
+    == ["2. Happy Hour 5 records · won silver", "3. Two for the Road 7 records · won silver"]
 }
 
 test "two tabs that are open at once both keep their awards" {
