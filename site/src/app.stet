@@ -1,6 +1,7 @@
 import widgets/toasts
 import widgets/tooltips
 import ./music/speaker { Speaker, WebSpeaker }
+import ./rules/history { History }
 import ./state/awards
 import ./state/keys
 import ./state/play
@@ -17,6 +18,9 @@ with Speaker = WebSpeaker {}
 
 // These cover every handler and task, including any that's added later.
 claim before Speaker.queue(_) { not sound.is_muted }
+
+// No move gets past the proof that the full-strength opponent keeps its win.
+claim never uses History.play except [play.advance]
 
 claim before awards.hang(award) {
   play.game.winner() == award.side
