@@ -1,9 +1,10 @@
 // Plays whole games on the page, beside a plain model that shares none of the rules' code.
 import random
 import test_tabs { BrowserTab, css }
+import ../music/score { Bar, medley_bar, phrase }
 import ../music/speaker { Speaker }
 import ../puzzles/set_list { night, night_count }
-import ../rules/jukebox { Record }
+import ../rules/jukebox { Mood, Record }
 import ../steps { SilentSpeaker, open_with_friend }
 
 with test_tabs, Speaker = SilentSpeaker {}
@@ -26,11 +27,19 @@ fn Model.exits(self, from: Int) -> List<(Int, Int)> {
   @records[from].exits.map(to => (from, to)).filter(arrow => not @turns.has(arrow))
 }
 
+fn Model.mood(self, id: Int) -> Mood {
+  if @sunny_opens { @records[id].mood } else { -@records[id].mood }
+}
+
+fn Model.picker(self, id: Int) -> Str {
+  if (@records[id].picker == :sunny) == @sunny_opens { "Sunny" } else { "Misty" }
+}
+
 // It's empty until a record has come up again.
 fn Model.loop_moods(self) -> List<Int> {
   path = @path()
   start = path.find(@current()) else panic("the current record is on the path")
-  path[start..path.size - 1].map(id => Int(@records[id].mood) * if @sunny_opens { 1 } else { -1 })
+  path[start..path.size - 1].map(id => Int(@mood(id)))
 }
 
 fn Model.choices(self) -> List<(Int, Int)?> {
@@ -54,8 +63,28 @@ fn Model.headline(self) -> Text {
   match @turns.size {
     0 => "{opener}, cut one arrow"
     1 => "{other}, cut one arrow"
-    else => "{if @records[@current()].picker == :sunny { opener } else { other }}, pick a record"
+    else => "{@picker(@current())}, pick a record"
   }
+}
+
+// The bar that the latest move starts, once the cuts are over.
+fn Model.bar(self) -> Bar {
+  moods = @loop_moods()
+  if moods.is_empty() { return phrase(@mood(@current())) }
+  medley_bar(moods.map(mood => Mood(mood)), if moods.sum() > 0 { :sunny } else { :misty }, 0)
+}
+
+// What a button says will come of following this arrow.
+fn Model.outlook(self, arrow: (Int, Int)) -> Text {
+  moods = Model { ..self, turns: @turns + [some(arrow)] }.loop_moods()
+  if moods.is_empty() { return "{@picker(arrow.1)} picks next" }
+  "Ends it: the loop is {moods.sum()}"
+}
+
+fn expect_labels(tab: BrowserTab, model: Model) {
+  ids = List.filled_by(model.records.size, id => id)
+  expect numbers_in(tab, ".disc .mood") == ids.map(id => Int(model.mood(id)))
+  expect ids.all(id => tab.count(css("#record-{id} .face.{model.picker(id).lower_ascii()}")) == 1)
 }
 
 fn expect_agreement(tab: BrowserTab, model: Model) {
@@ -64,13 +93,23 @@ fn expect_agreement(tab: BrowserTab, model: Model) {
   expect tab.count(css(".wire[role=button]")) == arrows.size
   expect arrows.all(arrow => tab.count(css("{arrow}[role=button]")) == 1)
   expect tab.count(css(".disc.looped")) == model.loop_moods().size
+  if model.turns.size < 2 { return }
+
+  expect Speaker.queue.calls.last()?.args.bar == model.bar()
+  picks = model.choices().filter_map(choice => choice)
+  expect numbers_in(tab, ".strip strong") == picks.map(((_, to)) => Int(model.mood(to)))
+  expect tab.texts(css(".strip small")).map(text => with_plain_signs(text))
+    == picks.map(arrow => model.outlook(arrow))
 }
+
+fn with_plain_signs(text: Str) -> Text { text.replace("+", "").replace("−", "-") }
 
 fn numbers_in(tab: BrowserTab, selector: Str) -> List<Int> {
-  tab.texts(css(selector)).filter_map(text => text.replace("= ", "").replace("−", "-").to_int())
+  text = with_plain_signs(tab.texts(css(selector)).join(" "))
+  text.split(' ').list().filter_map(word => word.to_int())
 }
 
-test "on every night, the page offers the same moves and names the same winner as the model" {
+test "on every night, the page shows, offers and sounds the same game as the model" {
   number = each(1..=night_count)
   (sunny_opens, seed) = each((true, number), (false, -number))
   var rng = random.new(seed)
@@ -78,6 +117,7 @@ test "on every night, the page offers the same moves and names the same winner a
   tab.visit("/?night={number}")
   if not sunny_opens { tab.click("Play as Misty") }
   var model = Model { records: night(number).puzzle.jukebox.records, sunny_opens }
+  expect_labels(tab, model)
   loop {
     expect_agreement(tab, model)
     choices = model.choices()
