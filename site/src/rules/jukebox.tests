@@ -7,6 +7,10 @@ test "a jukebox needs records, and each needs an exit that leads somewhere" {
   expect Jukebox.of([Record { mood: 1, picker: :sunny, exits: [0] }]) is not none
 }
 
+test "an arrow can't be listed twice, or a record's only way out would count as a choice" {
+  expect Jukebox.of([Record { mood: 1, picker: :sunny, exits: [0, 0] }]) is none
+}
+
 test "a record's last exit can't be cut, even when a cut made it the last" {
   expect not diamond().can_cut(Arrow { from: 2, to: 3 })
   expect diamond().can_cut(Arrow { from: 0, to: 2 })
