@@ -71,6 +71,9 @@ pub fn Game.allows(self, move: Move) -> Bool {
 pub fn Game.moves(self) -> List<Move> {
   claim every move: Move { result.has(move) == @allows(move) }
 
+  // Counting these tells how many different moves there are.
+  claim result.all_distinct(move => move)
+
   // Nobody is ever stuck.
   claim result.is_empty() == @is_over()
 

@@ -56,5 +56,7 @@ pub fn History.last_choice_by(self, patrons: [Patron]) -> Int? {
 }
 
 spec fn has_a_choice(game: Game, patrons: [Patron]) -> Bool {
-  patrons.has(game.mover()) and game.moves().size >= 2
+  patrons.has(game.mover()) and any one: Move {
+    any other: Move { one != other and game.allows(one) and game.allows(other) }
+  }
 }
