@@ -34,12 +34,15 @@ pub type Jukebox { pub readonly records: List<Record> }
   claim every record in @records {
     every to in record.exits { 0 <= to < @records.size }
   }
+  claim every record in @records { record.exits.all_distinct(to => to) }
 
 // Gives none if there are no records or too many, if one is a dead end, or if an arrow leads
-// nowhere.
+// nowhere or is listed twice.
 pub fn Jukebox.of(take records: List<Record>) -> Jukebox? {
   spec all_lead_on = every record in old records {
-    record.exits.size >= 1 and every to in record.exits { 0 <= to < old records.size }
+    record.exits.size >= 1
+      and record.exits.all_distinct(to => to)
+      and every to in record.exits { 0 <= to < old records.size }
   }
 
   claim (result is not none) == (1 <= old records.size <= most_records and all_lead_on)
@@ -48,8 +51,19 @@ pub fn Jukebox.of(take records: List<Record>) -> Jukebox? {
   count = records.size
   if count == 0 or count > most_records { return none }
   if records.any(record => record.exits.is_empty()) { return none }
+  if records.any(record => has_repeats(record.exits)) { return none }
   if not records.all(record => record.exits.all(to => 0 <= to < count)) { return none }
   Jukebox { records }
+}
+
+fn has_repeats(exits: [Int]) -> Bool {
+  claim result != exits.all_distinct(to => to)
+
+  for i, to in exits {
+    if exits[..i].has(to) { return true }
+  }
+
+  false
 }
 
 pub fn Jukebox.has(self, arrow: Arrow) -> Bool {
@@ -58,13 +72,23 @@ pub fn Jukebox.has(self, arrow: Arrow) -> Bool {
 
 pub fn Jukebox.arrows(self) -> List<Arrow> {
   claim every arrow: Arrow { result.has(arrow) == @has(arrow) }
+  claim result.all_distinct(arrow => arrow)
 
-  List.filled_by(@records.size, from => from).flat_map(from => @arrows_from(from))
+  var found = List<Arrow>()
+  for from in 0..@records.size {
+    invariant every arrow: Arrow { found.has(arrow) == (@has(arrow) and arrow.from < from) }
+    invariant found.all_distinct(arrow => arrow)
+
+    found += @arrows_from(from)
+  }
+
+  found
 }
 
 pub fn Jukebox.arrows_from(self, from: Int) -> List<Arrow> {
   require 0 <= from < @records.size
   claim every arrow: Arrow { result.has(arrow) == (@has(arrow) and arrow.from == from) }
+  claim result.all_distinct(arrow => arrow)
 
   @records[from].exits.map(to => Arrow { from, to })
 }
