@@ -54,7 +54,8 @@ spec fn slips_after(game: Game, move: Move) -> Int {
 fn best_moves(game: Game) -> List<Move> {
   winning = winning_moves(game)
   if not winning.is_empty() { return winning }
-  trickiest = game.moves().max_by(move => traps(game.after(move), game.mover())) else return []
+  trickiest = game.moves().max_by(move => traps(game.after(move), game.mover()))
+    else panic("nobody is ever stuck")
   [trickiest]
 }
 

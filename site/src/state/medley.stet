@@ -26,7 +26,7 @@ task cue_from_the_top {
 task play_on {
   run while @is_playing
 
-  winner = play.game.winner() else return
+  winner = play.game.winner() else panic("a medley follows a finished game")
   moods = play.game.final_loop().map(id => play.game.jukebox.records[id].mood)
   sound.hush()
 

@@ -94,7 +94,7 @@ task answer {
   restart on @history
 
   await sleep(thinking_time())
-  strength = @seats.rival.strength else return
+  strength = @seats.rival.strength else panic("the page never moves for a friend")
   var rng = random.new(Random.below(Int.max_value()))
   advance(opponent.choose(@game, strength, edit rng))
 }
