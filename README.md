@@ -10,6 +10,16 @@ It's written in Stet, whose pages are experimental. It has been tried only in Ch
     stet prove             # proves the claims
     stet release           # writes the site to site/dist
 
+## Questions for the owner
+
+The brief doesn't settle these. Each says what the page does today, and then the alternative.
+
+1. **Should a loop of exactly zero go to Misty?** It does. No night has such a loop, but about a third of the shuffles do. It could be a draw, which would need a third ending, and would change what some shuffles' addresses deal.
+2. **Should a hint rule out gold for the next try too?** It doesn't, so you can read the winning cut, start over and win gold with it. A hint could count against that night for good.
+3. **Should an unfinished game outlast a reload?** It starts again, on the same jukebox. Start over, Shuffle and a change of night or seats also end it without asking. Its moves could be saved.
+4. **Should advice name every winning move?** It names two and lights the arrows of them all, which a screen reader can't see. There can be over twenty, so it could give their number, or a list that opens.
+5. **Should the shuffles that are too easy for Misty be dealt afresh?** Since zero goes to her, that's about one in twenty. The Shuffle button passes over them, but their addresses still open. Dealing them afresh would change what those addresses give.
+
 ## How to play
 
 1. **Cut.** Press an arrow to remove it, or cut nothing. Your opponent then has the same choice.
@@ -26,14 +36,13 @@ Tab and Enter reach the arrows and records. H gives a hint, U undoes, R starts o
 - **You cut first,** and every jukebox can be won from there.
 - **The choice that made the ending unavoidable** is the earliest one after which the winner could always force a win. That's the loser's last slip, or else the winner's opening cut. If the game was settled before its last turn, so that not even a slip could change it, the list of turns says where.
 - **An address names the puzzle and the side,** once a game has begun, so it gives everyone the same jukebox. One with no side opens from the side that you last chose, and a bare one opens the first night that you haven't won.
-- **About one shuffle in twenty is too easy for Misty,** since zero goes to her from either side. The Shuffle button passes over those numbers, but their addresses still open.
-- **Advice names up to two winning moves,** and lights the arrows of them all.
+- **Picking the night that you're playing** keeps its game, unless that's over.
 
 ## The rules, and what's proved
 
 These are proved for every jukebox and every game, in site/src/rules.
 
-- Every record always keeps at least one exit.
+- Every record always keeps at least one exit, and no arrow is listed twice.
 - Each patron has one turn to cut, before anything plays. They may pass, or cut any arrow that isn't its record's last exit. A cut removes only its own arrow, and no move changes a mood or a label.
 - Play may follow any arrow that's left from the latest record, and no other, and the label decides who picks. Nobody is ever stuck, and the game ends at the first record that comes up again.
 - Only the records inside the final loop count. Sunny wins exactly when their total is more than zero.
@@ -45,9 +54,9 @@ These are proved for every jukebox and every game, in site/src/rules.
 
 These are proved about the page's state, in app.stet and state/play.stet. They rest on Stet's experimental model of a page.
 
-- Every move that the page makes for the full-strength opponent keeps a win if it has one.
+- Every move that the page makes for the full-strength opponent keeps a win if it has one. That it does move is only tested.
 - Nothing is sent to the speaker while the sound is off.
-- An award is given only when your side has beaten the page, and a gold one only at full strength. That a win does earn one, and that a hint or an undo makes it silver, are only tested.
+- An award is given only when your side has beaten the page, only for the night that you won, and a gold one only at full strength. That a win does earn one, that earlier ones are kept, and that a hint or an undo makes it silver, are only tested.
 
 A shuffle is checked each time that it's dealt, and dealing goes on until one passes. It's proved that those checks ensure the following.
 
@@ -58,13 +67,13 @@ No proof rules out a panic, or says that dealing ends. slow/every_shuffle.stet d
 
 These are only tested.
 
-- The page draws and words the rules' answers correctly, and its buttons pass them the right move or turn. One game of each night, from each side, is compared with a plain model of the rules.
+- The page draws and words the rules' answers correctly, and its buttons pass them the right move or turn. One game of each night, from each side, is compared with a plain model of the rules, along with its labels, its phrases and the first bar of its medley.
 - The ten nights can be won from either side, and not by passing.
 - Every record of a puzzle can be reached, and arrows join only neighbors. Four shuffles are written out, to catch a change in what an address deals.
 - The weaker opponents do slip, and the tipsy one more often.
-- The notes of the phrases and medleys, and when they start and stop.
+- The notes of the phrases and medleys, and when they start and stop. The opponent hears each record out before it picks.
 - The sound itself. test/sound.mjs records the built page in Chromium, on a simulated clock. All 19 phrases, the snip and one medley of each kind can be heard and don't clip. It also checks the tunes of a few bars, and that a medley keeps time and falls silent when it's paused. Nothing judges the balance of the mix.
-- Hints, undo, addresses, the keyboard and the phone's layout.
+- Hints, undo, addresses, the keyboard and the phone's layout. A key that's held acts once.
 
 ## The code
 

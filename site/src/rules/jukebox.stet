@@ -111,7 +111,8 @@ pub fn Jukebox.without(self, cut: Arrow) -> Jukebox {
   Jukebox { records }
 }
 
-// Turns every record over to its B-side, which sets Misty the puzzle that Sunny had.
+// Turns every record over to its B-side, which sets Misty the puzzle that Sunny had, except that a
+// loop of zero is now in the opener's favor.
 pub fn Jukebox.flipped(self) -> Jukebox {
   claim result.records.size == @records.size
   claim every id, record in @records {
