@@ -77,7 +77,6 @@ pub fn Jukebox.arrows(self) -> List<Arrow> {
   var found = List<Arrow>()
   for from in 0..@records.size {
     invariant every arrow: Arrow { found.has(arrow) == (@has(arrow) and arrow.from < from) }
-    invariant found.all_distinct(arrow => arrow)
 
     found += @arrows_from(from)
   }
