@@ -10,33 +10,51 @@ It's written in Stet, whose pages are experimental. It has been tried only in Ch
     stet prove             # proves the claims
     stet release           # writes the site to site/dist
 
-## Questions for the owner
-
-The brief doesn't settle these. Each says what the page does today, and then the alternative.
-
-1. **Should a loop of exactly zero go to Misty?** It does. No night has such a loop, but about a third of the shuffles do. It could be a draw, which would need a third ending, and would change what some shuffles' addresses deal.
-2. **Should a hint rule out gold for the next try too?** It doesn't, so you can read the winning cut, start over and win gold with it. A hint could count against that night for good.
-3. **Should an unfinished game outlast a reload?** It starts again, on the same jukebox. Start over, Shuffle and a change of night or seats also end it without asking. Its moves could be saved.
-4. **Should advice name every winning move?** It names two and lights the arrows of them all, which a screen reader can't see. There can be over twenty, so it could give their number, or a list that opens.
-5. **Should the shuffles that are too easy for Misty be dealt afresh?** Since zero goes to her, that's about one in twenty. The Shuffle button passes over them, but their addresses still open. Dealing them afresh would change what those addresses give.
-
 ## How to play
 
 1. **Cut.** Press an arrow to remove it, or cut nothing. Your opponent then has the same choice.
 2. **Steer.** The face on a record's label shows who picks the next one.
-3. **Loop.** When a record repeats, the page adds up the loop and stars the choice that decided the game. You can go back to that choice, or ask what would have won.
+3. **Loop.** When a record repeats, the page adds up the loop and stars the choice that decided the game. You can go back to that choice, ask what would have won, or be shown the winner's plan.
 
 There are ten nights in the set list, and Shuffle deals a new jukebox whose address can be shared. Play either side, against three strengths of opponent or a friend on the same device. Misty's puzzles are Sunny's with every mood and label reversed. Winning a night earns a silver record, or a gold one at full strength with no hint or undo in that game.
 
-Tab and Enter reach the arrows and records. H gives a hint, U undoes, R starts over and M mutes. Awards and settings are kept in the browser, but a reload starts the game in hand again.
+Tab and Enter reach the arrows and records. H gives a hint, U undoes, R starts over, M mutes and Escape closes a plan. Awards, notes and settings are kept in the browser, but a reload starts the game in hand again.
 
-## Where the brief was silent
+## Rules beyond the brief
 
-- **A total of exactly zero goes to Misty,** since the brief has only two endings.
+- **A total of exactly zero goes to Misty,** since the brief has only two endings. No night has such a loop, but about a third of the shuffles do.
 - **You cut first,** and every jukebox can be won from there.
 - **The choice that made the ending unavoidable** is the earliest one after which the winner could always force a win. That's the loser's last slip, or else the winner's opening cut. If the game was settled before its last turn, so that not even a slip could change it, the list of turns says where.
 - **An address names the puzzle and the side,** once a game has begun, so it gives everyone the same jukebox. One with no side opens from the side that you last chose, and a bare one opens the first night that you haven't won.
 - **Picking the night that you're playing** keeps its game, unless that's over.
+- **A hint counts only against the game that it's given in.** You can read the winning cut, start over and win gold with it.
+- **An unfinished game isn't kept.** A reload starts it again, on the same jukebox. Start over, Shuffle and a change of night or seats also end it without asking.
+- **Advice names at most two winning moves,** and lights the arrows of them all.
+- **A shuffle that's too easy for Misty isn't dealt afresh.** That's about one in twenty. The Shuffle button passes over it, but its address still opens.
+
+### Show me why
+
+Every verdict has this button, which opens the winner's plan.
+
+- **A plan starts just after the deciding turn.** If that was the winner's opening, it starts after the loser's actual cut or pass.
+- **It has one move wherever the winner chooses, and every legal move wherever the loser does.** Each way through it is an ending. If the deciding turn was the last, that game is the only ending.
+- **The plan that's shown has the fewest endings,** and of those, the fewest turns summed over its endings. The ending whose total is best for the loser is listed first, and for equal totals, the shorter. Other ties go by the order of the records.
+- **One ending is chosen at a time,** starting with the first. The board draws it as a what-if, and its medley plays in place of any other. The arrows under the board step through the endings, and go round from the last to the first.
+- **A plan has a pause of its own.** It opens playing, and a pause holds from one ending to the next. Your game's medley comes back paused only if you left it so.
+- **Pressing the board makes no move while a plan is open.** Back to my game or Escape closes it. Anything else that acts on the game closes it and then acts as usual, and so does picking the night or the side that you already have.
+
+### Cuts I've tried
+
+- **When a game against the page finishes, its opening is noted, once.** The note says "can win" if you could still force a win after that cut or pass, and otherwise "loses", whoever won. An unfinished game adds no note, and Undo removes none. Games with a friend neither add nor show any.
+- **Each night and each shuffle has its own notes for each side,** shared by the three strengths. They outlast a reload, and two tabs keep each other's. Forget these clears only the list that it's on.
+- **Notes show before the first cut,** in a list and as marks on the arrows and on Cut nothing, which can still be chosen. Each losing one has its own Show me why, for the plan that starts just after it.
+- **Notes and plans aren't help,** so gold can still be won after reading them.
+
+### What must always hold of them
+
+- A plan leaves out no choice of the loser's, and each of its endings is a legal game that the winner wins.
+- Looking at a plan never changes your game, your awards or your notes.
+- A note is always true of the jukebox that it's shown on, and says nothing of an opening that you haven't finished a game with.
 
 ## The rules, and what's proved
 
