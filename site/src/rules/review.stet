@@ -39,6 +39,19 @@ pub fn Review.of(history: History) -> Review? {
   }
 }
 
+// The winner's plan starts just after the deciding turn. If that was the winner's opening, it
+// starts after the loser's reply.
+pub fn plan_start(history: History, review: Review) -> Game {
+  turn = review.deciding_turn
+  is_winners_opening = turn == 0 and history.positions[0].mover() == review.winner
+  history.positions[turn + if is_winners_opening { 2 } else { 1 }]
+}
+
+pub proof fn the_plan_is_the_winners(history: History, review: Review) {
+  require Review.of(history) == review, history.positions[0].cuts.is_empty()
+  claim can_force_win(plan_start(history, review), review.winner)
+}
+
 // The winner had a forced win at every point after this turn, and no earlier turn is like that.
 spec fn decides(history: History, turn: Int, winner: Patron) -> Bool {
   0 <= turn < history.moves.size

@@ -35,3 +35,14 @@ test "an ending that was never in doubt is sealed from the first turn" {
   history = history_of(fan([1, 2]), [:pass, :pass, follow(0, 1), follow(1, 1)])
   expect Review.of(history)?.sealing_turn == 0
 }
+
+test "a plan starts after the loser's slip, or after the reply to the winner's opening" {
+  (turns_kept, history) = each(
+    (1, diamond_history([:pass, cut(0, 2), follow(0, 1), follow(1, 0)])),
+    (2, diamond_history([:pass, :pass, follow(0, 2), follow(2, 3), follow(3, 2)])),
+    (3, diamond_history([:pass, :pass, follow(0, 1), follow(1, 0)])),
+    (2, diamond_history([cut(0, 1), cut(3, 1), follow(0, 2), follow(2, 3), follow(3, 2)])),
+  )
+  review = Review.of(history) else panic("the game is over")
+  expect plan_start(history, review) == history.positions[turns_kept]
+}
