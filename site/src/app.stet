@@ -6,9 +6,11 @@ import ./state/awards
 import ./state/keys
 import ./state/play
 import ./state/sound
+import ./state/what_if
 import ./views/booth { Booth }
 import ./views/cabinet { Cabinet }
 import ./views/controls { Controls }
+import ./views/endings { Endings }
 import ./views/help { Primer }
 import ./views/masthead { Masthead }
 import ./views/story { Story }
@@ -38,11 +40,15 @@ view Page() {
       <Cabinet/>
       <aside>
         <Controls/>
-        if play.review is some(review) { <Verdict history={play.history} review={review}/> }
+        if what_if.plan is some(plan) {
+          <Endings plan={plan}/>
+        } else if play.review is some(review) {
+          <Verdict history={play.history} review={review}/>
+        }
         <Booth/>
         if play.history.moves.is_empty() {
           <section class="panel"><Primer/></section>
-        } else {
+        } else if not what_if.is_open {
           <Story history={play.history} review={play.review}/>
         }
       </aside>

@@ -50,3 +50,12 @@ fn is_safe(tab: BrowserTab, arrow: Str) -> Bool {
   is_trap = arrow == "2-4" and tab.count(css("#arrow-4-3.cut")) == 1
   tab.count(css("#arrow-{arrow}.choice")) == 1 and not is_trap
 }
+
+// Plays on against the page until the game is over, taking the last exit at each choice.
+pub fn finish(tab: BrowserTab) {
+  wait(30s)
+  while tab.count(css(".verdict")) == 0 {
+    tab.click(css(".strip:last-child"))
+    wait(30s)
+  }
+}

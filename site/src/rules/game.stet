@@ -51,6 +51,9 @@ pub fn Game.is_cutting(self) -> Bool { @cuts.size < cut_turns }
 pub fn Game.is_over(self) -> Bool { @loop_start is not none }
 pub fn Game.current(self) -> Int { @played[@played.size - 1] }
 
+// How many turns have been taken. Nobody picks the first record, and the last pick is a repeat.
+pub fn Game.turns(self) -> Int { @cuts.size + @played.size - if @is_over() { 0 } else { 1 } }
+
 pub fn Game.mover(self) -> Patron {
   match @cuts.size {
     0 => @opener
@@ -91,6 +94,7 @@ pub fn Game.after(self, move: Move) -> Game {
 
   // Every game ends.
   claim 0 <= most_moves_left(result) < most_moves_left(self)
+  claim result.turns() == @turns() + 1
 
   match move {
     :pass => Game { ..self, cuts: @cuts + [none] }

@@ -45,11 +45,8 @@ pub fn Plan.simplest(game: Game) -> Plan {
 // How many endings there are, and how many turns they take in all.
 fn Plan.bulk(self) -> (Int, Int) {
   endings = @leaves()
-  (endings.size, endings.sum(turns))
+  (endings.size, endings.sum(ending => ending.turns()))
 }
-
-// A finished game had a pick from each record that played.
-fn turns(ending: Game) -> Int { ending.cuts.size + ending.played.size }
 
 fn Plan.leaves(self) -> List<Game> {
   claim not result.is_empty()
@@ -73,14 +70,14 @@ pub fn Plan.endings(self) -> List<Game> {
   claim every i in 1..result.size {
     (earlier, later) = (result[i - 1], result[i])
     if earlier.total() == later.total() {
-      turns(earlier) <= turns(later)
+      earlier.turns() <= later.turns()
     } else {
       (earlier.total() > later.total()) == (@winner == :misty)
     }
   }
 
   @leaves().sorted_by(ending => {
-    (if @winner == :sunny { ending.total() } else { -ending.total() }, turns(ending))
+    (if @winner == :sunny { ending.total() } else { -ending.total() }, ending.turns())
   })
 }
 

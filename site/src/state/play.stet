@@ -13,6 +13,7 @@ import ./address
 import ./awards { Award, Metal }
 import ./saved { Seats }
 import ./sound
+import ./what_if
 
 const least_thinking_time = 1800ms
 const pause_after_phrase = 100ms
@@ -26,6 +27,9 @@ var is_hinting = false
 var had_help = false
 
 pub live game = @history.game()
+
+// While a plan is open, the jukebox shows its chosen ending in place of the game.
+pub live shown_game = what_if.ending else @game
 
 // The patrons whom a person plays.
 live people: List<Patron> = if @seats.rival == :friend { Patron.all } else { [@seats.side] }
@@ -54,10 +58,10 @@ fn first_selection() -> Selection {
   address.linked_selection() else :night(awards.first_night_to_win(@seats.side))
 }
 
-pub fn can_make(move: Move) -> Bool { @is_persons_turn and @game.allows(move) }
+pub fn can_make(move: Move) -> Bool { @is_persons_turn and not what_if.is_open and @game.allows(move) }
 
 pub fn make(move: Move) {
-  if @is_persons_turn { advance(move) }
+  if can_make(move) { advance(move) }
 }
 
 fn advance(move: Move) {
@@ -107,6 +111,7 @@ fn thinking_time() -> Duration {
 
 pub fn show_hint() {
   if not @is_persons_turn and not @game.is_over() { return }
+  what_if.close()
   @is_hinting = true
   @had_help = true
 }
@@ -116,6 +121,7 @@ pub fn undo() {
 }
 
 pub fn rewind(turn: Int) {
+  what_if.close()
   @history.rewind(turn)
   @had_help = true
   @is_hinting = false
@@ -123,6 +129,7 @@ pub fn rewind(turn: Int) {
 }
 
 pub fn start_over() {
+  what_if.close()
   @history = History(@puzzle.opening(@seats.side))
   @had_help = false
   @is_hinting = false
@@ -131,6 +138,7 @@ pub fn start_over() {
 }
 
 pub fn change_seats(chosen: Seats) {
+  what_if.close()
   if chosen == @seats { return }
   @seats = chosen
   saved.keep_seats(chosen)
@@ -138,6 +146,7 @@ pub fn change_seats(chosen: Seats) {
 }
 
 pub fn select(chosen: Selection) {
+  what_if.close()
   if chosen == @selection and not @game.is_over() { return }
   @selection = chosen
   @puzzle = chosen.puzzle()

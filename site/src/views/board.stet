@@ -28,10 +28,10 @@ pub view Board() {
     uncut = play.puzzle.jukebox
     for arrow in uncut.arrows() key (arrow.from, arrow.to) {
       is_two_way = uncut.records[arrow.to].exits.has(arrow.from)
-      <Wire game={play.game} arrow={arrow} pose={@layout.pose(arrow, is_two_way)}/>
+      <Wire game={play.shown_game} arrow={arrow} pose={@layout.pose(arrow, is_two_way)}/>
     }
     for id, center in @layout.centers key id {
-      <Disc game={play.game} id={id} center={center} is_upright={@is_upright}/>
+      <Disc game={play.shown_game} id={id} center={center} is_upright={@is_upright}/>
     }
   </svg>
 }

@@ -24,6 +24,20 @@
   box-shadow: inset 0 0 1.2rem #ff6b9455;
 }
 
+/* A what-if is drawn as a blueprint, so that it can't be taken for the game. */
+.what-if { border-style: dashed }
+
+.what-if .glass {
+  border-color: var(--paper);
+  background:
+    repeating-linear-gradient(#ffffff0d 0 1px, transparent 0 24px),
+    repeating-linear-gradient(90deg, #ffffff0d 0 1px, transparent 0 24px),
+    #111f38;
+  box-shadow: none;
+}
+
+.what-if .detail { color: var(--paper) }
+
 .marquee { min-height: 6.5rem; padding: 1rem 1rem 0; text-align: center }
 .marquee p { margin: 0; color: var(--muted-foreground) }
 .marquee .billing { font-size: .7rem; letter-spacing: .14em; text-transform: uppercase }

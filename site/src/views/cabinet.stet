@@ -2,19 +2,23 @@
 import ../rules/game { Game }
 import ../state/medley
 import ../state/play
+import ../state/what_if
 import ./board { Board }
 import ./tray { Tray }
 import ./weather { Weather }
-import ./words { advice, signed, title }
+import ./words { advice, journey, signed, title }
 
 pub view Cabinet() {
-  live lit_for = play.game.winner() else play.game.mover()
+  live lit_for = play.shown_game.winner() else play.shown_game.mover()
 
-  <section class="cabinet {@lit_for.name}" aria-label="Jukebox">
+  <section class="cabinet {@lit_for.name}" class.what-if={what_if.is_open} aria-label="Jukebox">
     <div class="glass">
       <div class="marquee">
         <p class="billing">{play.selection.title()}</p>
-        <div role="status"><h2>{headline(play.game)}</h2><p>{detail(play.game)}</p></div>
+        <div role="status">
+          <h2>{headline(play.shown_game)}</h2>
+          <p class="detail">{detail(play.shown_game)}</p>
+        </div>
       </div>
       <Board/>
       if medley.is_playing { <Weather winner={@lit_for}/> }
@@ -24,6 +28,7 @@ pub view Cabinet() {
 }
 
 fn headline(game: Game) -> Text {
+  if what_if.is_open { return "What if… ending {what_if.chosen + 1} of {what_if.endings.size}" }
   if game.winner() is some(winner) { return "{winner.title} wins" }
   mover = game.mover().title
   if not play.is_persons_turn { return "{mover} is choosing…" }
@@ -31,6 +36,7 @@ fn headline(game: Game) -> Text {
 }
 
 fn detail(game: Game) -> Text {
+  if what_if.is_open { return "{journey(game)}: {signed(game.total())}" }
   if game.winner() is some(winner) {
     return "The loop adds up to {signed(game.total())}, so the medley is {winner.ending}."
   }

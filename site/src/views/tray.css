@@ -14,6 +14,7 @@
     #2a121c;
 }
 
+.stepper { display: flex; gap: .5rem; outline: none }
 .award { display: flex; gap: .5rem; align-items: center; margin: 0 .6rem 0 0; font-weight: 700 }
 
 .strip {

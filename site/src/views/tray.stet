@@ -4,6 +4,7 @@ import ../rules/game { Game }
 import ../rules/jukebox { Arrow }
 import ../state/medley
 import ../state/play
+import ../state/what_if
 import ./trophy { Trophy }
 import ./words { signed, title, tone }
 
@@ -13,7 +14,9 @@ fn is_first_click(event: PointerEvent) -> Bool { event.click_count <= 1 }
 pub view Tray() {
   <div class="tray" tabindex="-1">
     game = play.game
-    if game.is_over() {
+    if what_if.is_open {
+      <Stepper/>
+    } else if game.is_over() {
       <Encore/>
     } else if game.is_cutting() {
       <button
@@ -47,6 +50,22 @@ view TitleStrip(game: Game, arrow: Arrow) {
         "{@record.picker.title} picks next"
       }
     </small>
+  </button>
+}
+
+view Stepper() {
+  <div class="stepper" role="group" aria-label="Step through the endings">
+    <Step label="Previous ending" places={-1}/>
+    <Step label="Next ending" places={1}/>
+    <button class="primary" on.click={if is_first_click(event) { what_if.close() }}>
+      "Back to my game"
+    </button>
+  </div>
+}
+
+view Step(label: Str, places: Int) {
+  <button class="icon" aria-label={label} disabled={what_if.endings.size == 1} on.click={what_if.step(places)}>
+    <Icon name={if places < 0 { icons.chevron_left } else { icons.chevron_right }}/>
   </button>
 }
 

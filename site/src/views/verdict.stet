@@ -2,9 +2,10 @@
 import icons { Icon }
 import ../rules/game { Game }
 import ../rules/history { History }
-import ../rules/review { Review }
+import ../rules/review { Review, plan_start }
 import ../state/medley
 import ../state/play
+import ./endings { ShowMeWhy }
 import ./words { advice, average, deed, signed, title, tone }
 
 pub view Verdict(history: History, review: Review) {
@@ -53,6 +54,7 @@ view Blame(history: History, review: Review) {
     <p class="better">"The way to win was to {advice(history.game(), moves)}."</p>
   }
   <div class="row">
+    <ShowMeWhy start={plan_start(history, review)}/>
     <button class="small" on.click={play.rewind(@turn)}>"Go back to it"</button>
     if @was_a_slip and play.hint is none {
       <button class="small" on.click={play.show_hint()}>"What would have won?"</button>

@@ -1,18 +1,23 @@
 // One arrow on the board.
 import widgets/toasts
 import ../rules/game { Game }
-import ../rules/history { History }
 import ../rules/jukebox { Arrow }
 import ../state/play
+import ../state/what_if
 import ./layout { Pose }
 import ./words { route, title }
 
 type Standing = idle | cuttable | choice | traveled | looped | left_out | cut
 
-fn standing(history: History, arrow: Arrow, is_persons_turn: Bool) -> Standing {
-  game = history.game()
-  if history.moves.has(:cut(arrow)) { return :cut }
-  if history.moves.has(:follow(arrow)) {
+fn was_followed(game: Game, arrow: Arrow) -> Bool {
+  place = game.played.find(arrow.from) else return false
+  next = if arrow.from == game.current() { game.final_loop().first() } else { game.played[place + 1] }
+  next == arrow.to
+}
+
+fn standing(game: Game, arrow: Arrow, is_persons_turn: Bool) -> Standing {
+  if game.cuts.has(arrow) { return :cut }
+  if was_followed(game, arrow) {
     return if game.final_loop().has(arrow.from) { :looped } else { :traveled }
   }
 
@@ -22,10 +27,10 @@ fn standing(history: History, arrow: Arrow, is_persons_turn: Bool) -> Standing {
 }
 
 pub view Wire(game: Game, arrow: Arrow, pose: Pose) {
-  live look = standing(play.history, arrow, play.is_persons_turn)
-  live is_advised = play.hint is some(moves) and moves.any(move => move.arrow() == arrow)
+  live look = standing(game, arrow, play.is_persons_turn)
+  live is_advised = not what_if.is_open and play.hint is some(moves) and moves.any(move => move.arrow() == arrow)
   live is_deciding =
-    play.review is some(review) and play.history.moves[review.deciding_turn].arrow() == arrow
+    not what_if.is_open and play.review is some(review) and play.history.moves[review.deciding_turn].arrow() == arrow
   live label = match @look {
     :cuttable => "Cut {route(game, arrow)}"
     :cut => "{route(game, arrow)}, which is cut"

@@ -13,6 +13,13 @@ pub fn route(game: Game, arrow: Arrow) -> Text {
   "{title(game, arrow.from)} → {title(game, arrow.to)}"
 }
 
+pub fn titles(game: Game, ids: [Int]) -> Text { ids.map(id => title(game, id)).join(", ") }
+
+// The records of a finished game, as in "Payday, Monday, back to Payday".
+pub fn journey(ending: Game) -> Text {
+  "{titles(ending, ending.played)}, back to {title(ending, ending.final_loop()[0])}"
+}
+
 // Tells of a move that was made in this position.
 pub fn deed(game: Game, move: Move) -> Text {
   mover = game.mover().title

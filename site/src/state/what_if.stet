@@ -1,0 +1,23 @@
+// The plan that's open, and which of its endings is chosen. This knows nothing of the game in hand,
+// so looking at a plan can't change that.
+import ../rules/game { Game }
+import ../rules/plan { Plan }
+
+pub var plan: Plan? = none
+pub var chosen = 0
+
+pub live is_open = @plan is not none
+pub live endings: List<Game> = if @plan is some(plan) { plan.endings() } else { [] }
+pub live ending: Game? = if @is_open { @endings[@chosen] } else { none }
+
+pub fn open(start: Game) {
+  @plan = Plan.simplest(start)
+  @chosen = 0
+}
+
+pub fn choose(place: Int) { @chosen = place }
+
+// This goes round from the last ending to the first, and back.
+pub fn step(places: Int) { choose((@chosen + places).floor_mod(@endings.size)) }
+
+pub fn close() { @plan = none }

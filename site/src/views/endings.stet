@@ -1,0 +1,46 @@
+// The winner's plan, as a list of its endings.
+import ../rules/game { Game }
+import ../rules/plan { Plan }
+import ../state/what_if
+import ./words { journey, route, signed, titles }
+
+pub view Endings(plan: Plan) {
+  <section class="plan panel {plan.winner.name}" aria-label="The winner’s plan">
+    <h2>"{plan.winner.title}’s plan has {what_if.endings.size.with_noun("ending", "endings")}"</h2>
+    <p class="gist">{gist(plan)}</p>
+    <div class="endings" role="radiogroup" aria-label="Endings">
+      for place, ending in what_if.endings key place { <Ending place={place} ending={ending}/> }
+    </div>
+  </section>
+}
+
+fn gist(plan: Plan) -> Text {
+  if plan.game.is_over() {
+    return "The last turn decided it, so this is the game that was played."
+  }
+
+  (winner, loser) = (plan.winner.title, plan.winner.rival().title)
+  move = plan.winners_cut()
+    else return "From turn {plan.game.turns() + 1} on, {winner} wins, whatever {loser} picks."
+  cut = if move.arrow() is some(arrow) { route(plan.game, arrow) } else { "nothing" }
+  "{winner} cuts {cut}, and then wins, whatever {loser} picks."
+}
+
+view Ending(place: Int, ending: Game) {
+  <label class="ending">
+    <input
+      type="radio"
+      name="ending"
+      checked={what_if.chosen == place}
+      on.change={what_if.choose(place)}
+    />
+    <span>
+      <span class="journey">{journey(ending)}": "<strong>{signed(ending.total())}</strong></span>
+      <small>"Loop: {titles(ending, ending.final_loop())}"</small>
+    </span>
+  </label>
+}
+
+pub view ShowMeWhy(start: Game) {
+  <button class="small" on.click={what_if.open(start)}>"Show me why"</button>
+}
