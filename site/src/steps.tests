@@ -59,3 +59,11 @@ pub fn finish(tab: BrowserTab) {
     wait(30s)
   }
 }
+
+// The game's loop is Empty Chair and Maybe.
+pub fn lose_the_last_night() -> BrowserTab {
+  tab = open_tab("/?night=10")
+  tab.click("Cut nothing")
+  finish(tab)
+  tab
+}

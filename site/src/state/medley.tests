@@ -2,7 +2,8 @@ import test_tabs { BrowserTab, becomes_true, css, open_tab, wait }
 import ../music/score { Bar, medley_bar, phrase, snip }
 import ../music/speaker { Speaker }
 import ../puzzles/set_list { night_count }
-import ../steps { SilentSpeaker, cut, open_with_friend, pick }
+import ../rules/jukebox { Mood }
+import ../steps { SilentSpeaker, cut, lose_the_last_night, open_with_friend, pick }
 
 with test_tabs, Speaker = SilentSpeaker {}
 
@@ -107,4 +108,56 @@ test "on every night and from either side, the opponent hears each record out be
     expect Speaker.hush.calls.size == hushes
     expect becomes_true(1s, () => heard().size > bars.size)
   }
+}
+
+// Expects a press to stop what's playing, and to start just these bars in the next four seconds.
+fn expect_cue(tab: BrowserTab, target: Str, bars: [Bar]) {
+  (count, hushes) = (heard().size, Speaker.hush.calls.size)
+  tab.click(target)
+  wait(4s)
+  expect Speaker.hush.calls.size > hushes and heard()[count..] == bars
+}
+
+fn sad_bars(moods: [Mood]) -> List<Bar> { [0, 1].map(bar => medley_bar(moods, :misty, bar)) }
+
+test "each ending's medley plays from the top in place of any other, and then the game's does" {
+  tab = lose_the_last_night()
+  expect_cue(tab, "Show me why", sad_bars([-8, 4, 1]))
+  expect tab.texts(css(".sounding .song")) == ["Cherry Pie"]
+  expect_cue(tab, css(".ending:last-child input"), sad_bars([-8, 1]))
+  expect_cue(tab, "Previous ending", sad_bars([-8, 4]))
+  expect_cue(tab, "Back to my game", sad_bars([-8, 1]))
+}
+
+test "the medley goes on when a plan's only ending is the game itself" {
+  tab = open_with_friend()
+  cut(tab, 0, 1)
+  tab.click("Cut nothing")
+  pick(tab, [2, 4, 2])
+  expect_cue(tab, "Show me why", sad_bars([-6, 5]))
+  expect_cue(tab, "Back to my game", sad_bars([-6, 5]))
+}
+
+test "a plan's pause holds from one ending to the next, and ends with the plan" {
+  tab = lose_the_last_night()
+  tab.click("Show me why")
+  expect_cue(tab, "Pause medley", [])
+  tab.click("Next ending")
+  expect_cue(tab, "Play medley", sad_bars([3, -7]))
+  tab.click("Pause medley")
+  expect_cue(tab, "Back to my game", sad_bars([-8, 1]))
+  expect_cue(tab, "Show me why", sad_bars([-8, 4, 1]))
+}
+
+test "a game that was paused is still paused after its plan has played" {
+  tab = lose_the_last_night()
+  tab.click("Pause medley")
+  expect_cue(tab, "Show me why", sad_bars([-8, 4, 1]))
+  expect_cue(tab, "Back to my game", [])
+}
+
+test "a plan's medley stops when the sound is turned off, or when its game is left" {
+  tab = win_as_sunny()
+  tab.click("Show me why")
+  expect_cue(tab, each("Turn sound off", "Undo", "Start over", "Shuffle"), [])
 }

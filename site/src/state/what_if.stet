@@ -2,6 +2,7 @@
 // so looking at a plan can't change that.
 import ../rules/game { Game }
 import ../rules/plan { Plan }
+import ./sound
 
 pub var plan: Plan? = none
 pub var chosen = 0
@@ -20,4 +21,8 @@ pub fn choose(place: Int) { @chosen = place }
 // This goes round from the last ending to the first, and back.
 pub fn step(places: Int) { choose((@chosen + places).floor_mod(@endings.size)) }
 
-pub fn close() { @plan = none }
+pub fn close() {
+  if not @is_open { return }
+  @plan = none
+  sound.hush()
+}

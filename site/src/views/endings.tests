@@ -1,15 +1,10 @@
 import test_tabs { BrowserTab, css, open_tab, wait }
 import ../music/speaker { Speaker }
-import ../steps { SilentSpeaker, cut, finish, lose_by_passing, open_with_friend, pick }
+import ../steps {
+  SilentSpeaker, cut, finish, lose_by_passing, lose_the_last_night, open_with_friend, pick,
+}
 
 with test_tabs, Speaker = SilentSpeaker {}
-
-fn lose_the_last_night() -> BrowserTab {
-  tab = open_tab("/?night=10")
-  tab.click("Cut nothing")
-  finish(tab)
-  tab
-}
 
 fn expect_arrows(tab: BrowserTab, look: Str, arrows: [Str]) {
   expect tab.count(css(".wire.{look}")) == arrows.size

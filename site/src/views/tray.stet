@@ -57,6 +57,7 @@ view Stepper() {
   <div class="stepper" role="group" aria-label="Step through the endings">
     <Step label="Previous ending" places={-1}/>
     <Step label="Next ending" places={1}/>
+    <PauseButton/>
     <button class="primary" on.click={if is_first_click(event) { what_if.close() }}>
       "Back to my game"
     </button>
@@ -69,16 +70,20 @@ view Step(label: Str, places: Int) {
   </button>
 }
 
+view PauseButton() {
+  <button on.click={if is_first_click(event) { medley.toggle() }}>
+    <Icon name={if medley.is_playing { icons.pause } else { icons.play }}/>
+    <span class="caption">if medley.is_playing { "Pause medley" } else { "Play medley" }</span>
+  </button>
+}
+
 view Encore() {
   live can_move_on = play.seats.rival == :friend or play.game.winner() == play.seats.side
 
   if play.award() is some(award) {
     <p class="award"><Trophy metal={award.metal}/>"A {award.metal.name} record!"</p>
   }
-  <button on.click={if is_first_click(event) { medley.toggle() }}>
-    <Icon name={if medley.is_playing { icons.pause } else { icons.play }}/>
-    if medley.is_playing { "Pause medley" } else { "Play medley" }
-  </button>
+  <PauseButton/>
   if not @can_move_on {
     <button class="primary" on.click={if is_first_click(event) { play.start_over() }}>
       "Try again"
