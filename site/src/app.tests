@@ -1,6 +1,6 @@
 // These tests use the real synthesizer, so they run in Chromium.
-import test_tabs { css, open_tab }
-import ./steps { beat_the_house }
+import test_tabs { BrowserTab, css, open_blank_tab, open_tab }
+import ./steps { beat_the_house, finish }
 
 with test_tabs
 
@@ -25,6 +25,45 @@ test "the largest night stands upright on a phone, and fits" {
   (first, last) =
     (tab.bounding_box(css("#record-0 .halo")), tab.bounding_box(css("#record-12 .halo")))
   expect first.x == last.x and first.width >= 44.0 and last.y + last.height <= 740.0
+}
+
+fn expect_in_view(tab: BrowserTab, targets: [Text], height: Int) {
+  for box in targets.map(target => tab.bounding_box(target)) {
+    expect 0.0 <= box.x and box.x + box.width <= 390.0
+    expect 0.0 <= box.y and box.y + box.height <= F64(height)
+  }
+}
+
+test "on a phone, the endings can be stepped through with the board in view" {
+  set_time_limit(120s)
+  height = each(664, 844)
+  tab = open_blank_tab()
+  tab.add_touch_screen()
+  tab.resize(390, height)
+  tab.visit("/?night=10")
+  tab.click("Turn sound off")
+  tab.click("Cut nothing")
+  finish(tab)
+  tab.click("Show me why")
+  parts: List<Text> = [css(".marquee"), css(".board"), "Previous ending", "Back to my game"]
+  next = tab.bounding_box("Next ending")
+  for number in [1, 2, 3, 4, 1] {
+    expect tab.is_visible("What if… ending {number} of 4")
+      and tab.bounding_box("Next ending") == next
+    expect_in_view(tab, parts, height)
+    tab.tap("Next ending")
+  }
+
+  tab.tap(css(".ending:last-child .journey"))
+  expect tab.is_visible("What if… ending 4 of 4") and not tab.overflows_horizontally(css("html"))
+  expect_in_view(tab, parts, height)
+}
+
+// "Maybe" would be 31 pixels wide in the type that wider screens get.
+test "on a phone, the song titles of the largest nights are enlarged" {
+  tab = open_tab("/?night={each(9, 10)}")
+  tab.resize(390, 800)
+  expect tab.bounding_box(css(".song", text: "Maybe")).width >= 40.0
 }
 
 test "random use never breaks the page" {

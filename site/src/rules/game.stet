@@ -52,7 +52,9 @@ pub fn Game.is_over(self) -> Bool { @loop_start is not none }
 pub fn Game.current(self) -> Int { @played[@played.size - 1] }
 
 // How many turns have been taken. Nobody picks the first record, and the last pick is a repeat.
-pub fn Game.turns(self) -> Int { @cuts.size + @played.size - if @is_over() { 0 } else { 1 } }
+pub fn Game.turns(self) -> Int {
+  @cuts.size + @played.size - if @is_over() { 0 } else { 1 }
+}
 
 pub fn Game.mover(self) -> Patron {
   match @cuts.size {

@@ -58,7 +58,9 @@ fn first_selection() -> Selection {
   address.linked_selection() else :night(awards.first_night_to_win(@seats.side))
 }
 
-pub fn can_make(move: Move) -> Bool { @is_persons_turn and not what_if.is_open and @game.allows(move) }
+pub fn can_make(move: Move) -> Bool {
+  @is_persons_turn and not what_if.is_open and @game.allows(move)
+}
 
 pub fn make(move: Move) {
   if can_make(move) { advance(move) }

@@ -24,7 +24,7 @@ pub view Board() {
     role="group"
     aria-label="Records"
   >
-    <defs><path id="title-arc" d="M-45 0A45 45 0 0 1 45 0"/></defs>
+    <defs><path id="title-arc" d="M-36 27A45 45 0 1 1 36 27"/></defs>
     uncut = play.puzzle.jukebox
     for arrow in uncut.arrows() key (arrow.from, arrow.to) {
       is_two_way = uncut.records[arrow.to].exits.has(arrow.from)

@@ -49,9 +49,18 @@ h2 {
   text-shadow: 0 0 1rem color-mix(in srgb, var(--glow) 55%, transparent);
 }
 
+/* The board stays beside a long list of endings. */
+@media (min-width: 1001px) {
+  .what-if { position: sticky; top: .75rem }
+}
+
 @media (max-width: 640px) {
   .cabinet { --arch: 50% 50% 1rem 1rem / 4.5rem 4.5rem 1rem 1rem; padding: 3px; border-width: 4px }
   .glass { border-width: 2px; border-radius: 50% 50% .6rem .6rem / 4.1rem 4.1rem .6rem .6rem }
   .marquee { min-height: 6.75rem; font-size: .85rem }
   h2 { font-size: 1.3rem }
+
+  /* With room for three lines, the buttons stay put from one ending to the next. */
+  .what-if .marquee { padding: .6rem .4rem 0 }
+  .what-if .detail { min-height: 3lh; line-height: 1.25 }
 }

@@ -11,7 +11,12 @@ import ./words { advice, journey, signed, title }
 pub view Cabinet() {
   live lit_for = play.shown_game.winner() else play.shown_game.mover()
 
-  <section class="cabinet {@lit_for.name}" class.what-if={what_if.is_open} aria-label="Jukebox">
+  <section
+    id="jukebox"
+    class="cabinet {@lit_for.name}"
+    class.what-if={what_if.is_open}
+    aria-label="Jukebox"
+  >
     <div class="glass">
       <div class="marquee">
         <p class="billing">{play.selection.title()}</p>
@@ -28,7 +33,10 @@ pub view Cabinet() {
 }
 
 fn headline(game: Game) -> Text {
-  if what_if.is_open { return "What if… ending {what_if.chosen + 1} of {what_if.endings.size}" }
+  if what_if.is_open {
+    return "What if… ending {what_if.chosen + 1} of {what_if.endings.size}"
+  }
+
   if game.winner() is some(winner) { return "{winner.title} wins" }
   mover = game.mover().title
   if not play.is_persons_turn { return "{mover} is choosing…" }

@@ -1,5 +1,7 @@
 .disc { cursor: pointer; outline: none; transition: opacity .6s }
 .disc.left_out { opacity: .38 }
+/* Nobody saw a what-if being played, so its way to the loop has to be easy to read. */
+:global(.what-if) .disc.left_out:has(.sticker) { opacity: .85 }
 text { text-anchor: middle; font-weight: 700 }
 
 .wax { fill: #09070c; stroke: #51425e; stroke-width: 1.5 }
@@ -23,6 +25,11 @@ text { text-anchor: middle; font-weight: 700 }
 
 .sticker rect { fill: var(--paper) }
 .sticker text { fill: var(--ink); font-size: 13px }
+
+/* A phone draws the largest nights at about half size. */
+@media (max-width: 640px) {
+  .song { font-size: 23px; letter-spacing: 0 }
+}
 
 @media (prefers-reduced-motion: no-preference) {
   /* That's 45 turns a minute. */

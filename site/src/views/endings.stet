@@ -26,6 +26,7 @@ fn gist(plan: Plan) -> Text {
   "{winner} cuts {cut}, and then wins, whatever {loser} picks."
 }
 
+// On a phone the board is out of sight from here, so a press brings it back. An arrow key doesn't.
 view Ending(place: Int, ending: Game) {
   <label class="ending">
     <input
@@ -33,6 +34,7 @@ view Ending(place: Int, ending: Game) {
       name="ending"
       checked={what_if.chosen == place}
       on.change={what_if.choose(place)}
+      on.click={if event.click_count == 1 { Window.scroll_into_view("jukebox") }}
     />
     <span>
       <span class="journey">{journey(ending)}": "<strong>{signed(ending.total())}</strong></span>
@@ -42,5 +44,13 @@ view Ending(place: Int, ending: Game) {
 }
 
 pub view ShowMeWhy(start: Game) {
-  <button class="small" on.click={what_if.open(start)}>"Show me why"</button>
+  <button
+    class="small"
+    on.click={
+      what_if.open(start)
+      Window.scroll_into_view("jukebox")
+    }
+  >
+    "Show me why"
+  </button>
 }

@@ -38,4 +38,7 @@
 
 @media (max-width: 640px) {
   .strip { flex-basis: 9.5rem }
+  .tray:has(.stepper) { min-height: 0; padding: .4rem }
+  .stepper button { min-width: 2.9rem; min-height: 2.6rem }
+  .stepper .caption { position: absolute; clip-path: inset(50%) }
 }

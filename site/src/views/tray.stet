@@ -65,7 +65,12 @@ view Stepper() {
 }
 
 view Step(label: Str, places: Int) {
-  <button class="icon" aria-label={label} disabled={what_if.endings.size == 1} on.click={what_if.step(places)}>
+  <button
+    class="icon"
+    aria-label={label}
+    disabled={what_if.endings.size == 1}
+    on.click={what_if.step(places)}
+  >
     <Icon name={if places < 0 { icons.chevron_left } else { icons.chevron_right }}/>
   </button>
 }
@@ -73,7 +78,9 @@ view Step(label: Str, places: Int) {
 view PauseButton() {
   <button on.click={if is_first_click(event) { medley.toggle() }}>
     <Icon name={if medley.is_playing { icons.pause } else { icons.play }}/>
-    <span class="caption">if medley.is_playing { "Pause medley" } else { "Play medley" }</span>
+    <span class="caption">
+      if medley.is_playing { "Pause medley" } else { "Play medley" }
+    </span>
   </button>
 }
 

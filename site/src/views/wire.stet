@@ -11,7 +11,12 @@ type Standing = idle | cuttable | choice | traveled | looped | left_out | cut
 
 fn was_followed(game: Game, arrow: Arrow) -> Bool {
   place = game.played.find(arrow.from) else return false
-  next = if arrow.from == game.current() { game.final_loop().first() } else { game.played[place + 1] }
+  next = if arrow.from == game.current() {
+    game.final_loop().first()
+  } else {
+    game.played[place + 1]
+  }
+
   next == arrow.to
 }
 
@@ -28,9 +33,11 @@ fn standing(game: Game, arrow: Arrow, is_persons_turn: Bool) -> Standing {
 
 pub view Wire(game: Game, arrow: Arrow, pose: Pose) {
   live look = standing(game, arrow, play.is_persons_turn)
-  live is_advised = not what_if.is_open and play.hint is some(moves) and moves.any(move => move.arrow() == arrow)
-  live is_deciding =
-    not what_if.is_open and play.review is some(review) and play.history.moves[review.deciding_turn].arrow() == arrow
+  live is_advised =
+    not what_if.is_open and play.hint is some(moves) and moves.any(move => move.arrow() == arrow)
+  live is_deciding = not what_if.is_open
+    and play.review is some(review)
+    and play.history.moves[review.deciding_turn].arrow() == arrow
   live label = match @look {
     :cuttable => "Cut {route(game, arrow)}"
     :cut => "{route(game, arrow)}, which is cut"
