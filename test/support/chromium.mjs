@@ -37,6 +37,9 @@ export async function openChromium(site, preamble) {
       return result.value
     },
 
+    // Sends the page any other command of the DevTools protocol.
+    send: (method, params) => send(method, params, sessionId),
+
     async close() {
       await Promise.allSettled([once(chromium, "exit"), send("Browser.close")])
       server.close()

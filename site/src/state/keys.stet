@@ -27,6 +27,6 @@ pub fn press(key: KeyEvent) {
     :undo => play.undo()
     :start_over => play.start_over()
     :mute => sound.toggle()
-    :close_plan => what_if.close()
+    :close_plan => what_if.close_and_refocus()
   }
 }

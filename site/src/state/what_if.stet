@@ -7,13 +7,17 @@ import ./sound
 pub var plan: Plan? = none
 pub var chosen = 0
 
+// The id of the button that opened it.
+var opened_by = ""
+
 pub live is_open = @plan is not none
 pub live endings: List<Game> = if @plan is some(plan) { plan.endings() } else { [] }
 pub live ending: Game? = if @is_open { @endings[@chosen] } else { none }
 
-pub fn open(start: Game) {
+pub fn open(start: Game, button_id: Str) {
   @plan = Plan.simplest(start)
   @chosen = 0
+  @opened_by = button_id
 }
 
 pub fn choose(place: Int) { @chosen = place }
@@ -25,4 +29,9 @@ pub fn close() {
   if not @is_open { return }
   @plan = none
   sound.hush()
+}
+
+pub fn close_and_refocus() {
+  close()
+  Window.focus(@opened_by)
 }

@@ -43,12 +43,14 @@ view Ending(place: Int, ending: Game) {
   </label>
 }
 
-pub view ShowMeWhy(start: Game) {
+pub view ShowMeWhy(id: HtmlName, start: Game) {
   <button
+    id={id}
     class="small"
     on.click={
-      what_if.open(start)
+      what_if.open(start, id)
       Window.scroll_into_view("jukebox")
+      Window.focus("stepper")
     }
   >
     "Show me why"

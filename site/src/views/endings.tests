@@ -1,4 +1,4 @@
-import test_tabs { BrowserTab, css, open_tab, wait }
+import test_tabs { BrowserTab, css, open_tab }
 import ../music/speaker { Speaker }
 import ../steps {
   SilentSpeaker, cut, finish, lose_by_passing, lose_the_last_night, open_with_friend, pick,
@@ -112,4 +112,18 @@ test "Escape closes a dialog before it closes the plan" {
   expect tab.count(css("dialog")) == 0 and tab.count(css(".plan")) == 1
   tab.press("escape")
   expect tab.count(css(".plan")) == 0
+}
+
+test "a plan can be read from the keyboard, and then gives the focus back" {
+  tab = lose_the_last_night()
+  tab.press_in("Show me why", "enter")
+  tab.press("tab")
+  expect tab.is_focused("Previous ending")
+  tab.press("enter")
+  expect tab.is_visible("What if… ending 4 of 4")
+    and tab.is_checked(css(".ending:last-child input"))
+  tab.press_in(css(".ending:last-child input"), "up")
+  expect tab.is_visible("What if… ending 3 of 4")
+  if each(true, false) { tab.press("escape") } else { tab.press_in("Back to my game", "enter") }
+  expect tab.is_focused("Show me why")
 }

@@ -54,11 +54,22 @@ view TitleStrip(game: Game, arrow: Arrow) {
 }
 
 view Stepper() {
-  <div class="stepper" role="group" aria-label="Step through the endings">
+  // Moving the focus would scroll a phone away from the board, so that's only done for a key.
+  fn go_back(event: PointerEvent) {
+    if event.click_count == 0 { what_if.close_and_refocus() } else { what_if.close() }
+  }
+
+  <div
+    id="stepper"
+    class="stepper"
+    role="group"
+    aria-label="Step through the endings"
+    tabindex="-1"
+  >
     <Step label="Previous ending" places={-1}/>
     <Step label="Next ending" places={1}/>
     <PauseButton/>
-    <button class="primary" on.click={if is_first_click(event) { what_if.close() }}>
+    <button class="primary" on.click={if is_first_click(event) { go_back(event) }}>
       "Back to my game"
     </button>
   </div>

@@ -54,7 +54,7 @@ view Blame(history: History, review: Review) {
     <p class="better">"The way to win was to {advice(history.game(), moves)}."</p>
   }
   <div class="row">
-    <ShowMeWhy start={plan_start(history, review)}/>
+    <ShowMeWhy id="why" start={plan_start(history, review)}/>
     <button class="small" on.click={play.rewind(@turn)}>"Go back to it"</button>
     if @was_a_slip and play.hint is none {
       <button class="small" on.click={play.show_hint()}>"What would have won?"</button>

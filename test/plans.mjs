@@ -1,0 +1,86 @@
+#!/usr/bin/env node
+// Opens plans on the built page, with the browser's own mouse and keys. In a page test, both halves
+// of a double click go to one element, and a key that's held doesn't press a button again.
+import assert from "node:assert/strict"
+import { after, test } from "node:test"
+import { openChromium } from "./support/chromium.mjs"
+
+const withFriend = `localStorage.setItem("seats", '{"side":"sunny","rival":"friend"}')`
+const chromium = await openChromium(process.env.SITE, withFriend)
+after(() => chromium.close())
+
+const desktop = { width: 1280, height: 800, deviceScaleFactor: 1, mobile: false }
+await chromium.send("Emulation.setDeviceMetricsOverride", desktop)
+
+// Calls a function on each element that matches, once the page has drawn at least one.
+const onEach = (selector, use) => chromium.evaluate(`(async () => {
+  for (let frame = 0; frame < 600; frame++) {
+    await new Promise(drawn => requestAnimationFrame(() => setTimeout(drawn)))
+    const found = [...document.querySelectorAll(${JSON.stringify(selector)})]
+    if (found.length > 0) return found.map(${use})
+  }
+
+  throw new Error("nothing matches " + ${JSON.stringify(selector)})
+})()`)
+
+const headline = async () => (await onEach(".marquee h2", it => it.textContent))[0]
+const boxes = selector => onEach(selector, it => it.getBoundingClientRect().toJSON())
+const click = selector => onEach(selector, it => {
+  it.dispatchEvent(new PointerEvent("click", { bubbles: true }))
+})
+
+// Each cut is an arrow's two records, or null for a pass.
+async function play(address, cuts, picks) {
+  await chromium.visit(address)
+  for (const cut of cuts) await click(cut ? `#arrow-${cut}` : ".tray button")
+  for (const id of picks) await click(`#record-${id}`)
+}
+
+async function doubleClick(x, y) {
+  for (const clickCount of [1, 2]) {
+    for (const type of ["mousePressed", "mouseReleased"]) {
+      await chromium.send("Input.dispatchMouseEvent", { type, x, y, button: "left", clickCount })
+    }
+
+    await headline()
+  }
+}
+
+async function holdEnter() {
+  const enter = { key: "Enter", code: "Enter", windowsVirtualKeyCode: 13 }
+  for (const autoRepeat of [false, true]) {
+    const press = { ...enter, type: "keyDown", text: "\r", autoRepeat }
+    await chromium.send("Input.dispatchKeyEvent", press)
+    await headline()
+  }
+
+  await chromium.send("Input.dispatchKeyEvent", { ...enter, type: "keyUp" })
+}
+
+for (const [newcomer, game, endings] of [
+  [".ending:not(:first-child)", ["/?night=10", [null, "0-1"], [2, 0]], 4],
+  [".seat[aria-pressed=false]", ["/?night=1&side=misty", ["0-1", null], [2, 4, 2]], 1],
+]) {
+  test(`a double click on Show me why doesn't press the ${newcomer} that replaces it`, async () => {
+    await play(...game)
+    const [button] = await boxes("#why")
+    const [x, y] = [button.x + button.width / 2, button.y + button.height / 2]
+    await doubleClick(x, y)
+    assert.equal(await headline(), `What if… ending 1 of ${endings}`)
+    const isHit = box => box.left < x && x < box.right && box.top < y && y < box.bottom
+    assert.ok((await boxes(newcomer)).some(isHit), "the second click missed, so it tested nothing")
+  })
+}
+
+test("Enter acts just once on a plan's buttons, however long it's held", async () => {
+  await play("/?night=10", [null, "0-1"], [2, 0])
+  for (const [button, expected] of [
+    ["#why", "What if… ending 1 of 4"],
+    ["[aria-label='Next ending']", "What if… ending 2 of 4"],
+    [".stepper .primary", "Misty wins"],
+  ]) {
+    await onEach(button, it => it.focus())
+    await holdEnter()
+    assert.equal(await headline(), expected)
+  }
+})
