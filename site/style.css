@@ -28,7 +28,7 @@ button:not(.plain, .ghost, .primary) { background: #3b2a49 }
 button:not(.plain, .ghost, .primary):enabled:hover { background: #503a63 }
 
 main { display: grid; grid-template-columns: minmax(0, 1fr) 21.5rem; gap: 2rem; align-items: start }
-aside { display: grid; gap: .75rem }
+aside { display: grid; gap: .75rem; outline: none }
 
 /* The turns belong next to the verdict that refers to them. */
 .verdict + .booth { order: 1 }

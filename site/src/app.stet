@@ -13,6 +13,7 @@ import ./views/controls { Controls }
 import ./views/endings { Endings }
 import ./views/help { Primer }
 import ./views/masthead { Masthead }
+import ./views/notebook { Notebook }
 import ./views/story { Story }
 import ./views/verdict { Verdict }
 
@@ -38,13 +39,14 @@ view Page() {
     <Masthead/>
     <main>
       <Cabinet/>
-      <aside>
+      <aside tabindex="-1">
         <Controls/>
         if what_if.plan is some(plan) {
           <Endings plan={plan}/>
         } else if play.review is some(review) {
           <Verdict history={play.history} review={review}/>
         }
+        if not play.notes.is_empty() { <Notebook start={play.game} notes={play.notes}/> }
         <Booth/>
         if play.history.moves.is_empty() {
           <section class="panel"><Primer/></section>

@@ -51,11 +51,11 @@ fn is_safe(tab: BrowserTab, arrow: Str) -> Bool {
   tab.count(css("#arrow-{arrow}.choice")) == 1 and not is_trap
 }
 
-// Plays on against the page until the game is over, taking the last exit at each choice.
-pub fn finish(tab: BrowserTab) {
+// Plays on against the page until the game is over, always taking the first or the last exit.
+pub fn finish(tab: BrowserTab, exit: Str = "last") {
   wait(30s)
   while tab.count(css(".verdict")) == 0 {
-    tab.click(css(".strip:last-child"))
+    tab.click(css(".strip:{exit}-child"))
     wait(30s)
   }
 }

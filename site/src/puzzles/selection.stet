@@ -1,9 +1,12 @@
 // Which puzzle to play.
+import json { Json }
 import ./puzzle { Puzzle }
 import ./set_list { NightNumber, night }
 import ./shuffle { ShuffleNumber, deal }
 
 pub type Selection = night(NightNumber) | shuffle(ShuffleNumber)
+
+pub Selection is Json
 
 // Reads the parameters of an address such as "?night=3" or "?shuffle=4512".
 pub fn Selection.parse(night_number: Str, shuffle_number: Str) -> Selection? {

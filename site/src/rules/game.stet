@@ -1,10 +1,13 @@
 // Each patron may cut one arrow. Then they steer from record to record until one comes up again.
+import json { Json }
 import ./jukebox { Arrow, Jukebox, Patron }
 
 pub const first_record = 0
 pub const cut_turns = 2
 
 pub type Move = cut(Arrow) | pass | follow(Arrow)
+
+pub Move is Json
 
 pub fn Move.arrow(self) -> Arrow? {
   match self {

@@ -24,6 +24,8 @@ const most_records = 2 * strongest_mood + 1
 // Records are known by their positions in the jukebox.
 pub data Arrow { from: Int, to: Int }
 
+pub Arrow is Json
+
 // The picker chooses which of the exits plays next.
 pub data Record { mood: Mood, picker: Patron, exits: List<Int> }
 

@@ -7,12 +7,14 @@ import ../rules/forecast { can_force_win, winning_moves }
 import ../rules/game { Game, Move }
 import ../rules/history { History }
 import ../rules/jukebox { Patron }
+import ../rules/notes { Note, notes_on }
 import ../rules/opponent
 import ../rules/review { Review }
 import ./address
 import ./awards { Award, Metal }
 import ./saved { Seats }
 import ./sound
+import ./tried
 import ./what_if
 
 const least_thinking_time = 1800ms
@@ -46,6 +48,15 @@ fn advised_moves() -> List<Move> {
   if @review is some(review) { review.better_moves } else { winning_moves(@game) }
 }
 
+// Notes show only before the first cut of a game against the page.
+pub live notes: List<Note> = if @history.moves.is_empty() and @seats.rival != :friend {
+  notes_on(@game, tried.openings(@selection, @seats.side))
+} else {
+  []
+}
+
+pub fn forget_notes() { tried.forget(@selection, @seats.side) }
+
 // Beating the page earns silver, or gold if it was at full strength and there was no hint or undo.
 pub fn award() -> Award? {
   :night(night) = @selection else return none
@@ -78,6 +89,14 @@ fn advance(move: Move) {
   // A bare address is left alone until the game begins, so that it can be bookmarked.
   if @history.moves.size == 1 { address.show(@selection, @seats.side) }
   if award() is some(won) { awards.hang(won) }
+  if @game.is_over() and @seats.rival != :friend {
+    tried.add(tried.Attempt {
+      selection: @selection,
+      side: @seats.side,
+      opening: @history.moves[0],
+    })
+  }
+
   if not @game.is_cutting() and not @game.is_over() {
     listen_to(@game.current())
   } else if move is :cut(_) {

@@ -43,8 +43,9 @@ view Ending(place: Int, ending: Game) {
   </label>
 }
 
-pub view ShowMeWhy(id: HtmlName, start: Game) {
+pub view ShowMeWhy(id: HtmlName, start: Game, ...button) {
   <button
+    ...
     id={id}
     class="small"
     on.click={

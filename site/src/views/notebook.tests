@@ -1,0 +1,134 @@
+import test_tabs { BrowserTab, css, open_tab, wait }
+import ../music/speaker { Speaker }
+import ../steps {
+  SilentSpeaker, beat_the_house, cut, finish, lose_by_passing, lose_the_last_night,
+  open_with_friend, pick,
+}
+
+with test_tabs, Speaker = SilentSpeaker {}
+
+fn notes(tab: BrowserTab) -> List<Text> { tab.texts(css(".note")) }
+
+test "a finished game's opening is listed before the next first cut, and only then" {
+  tab = lose_the_last_night()
+  expect notes(tab).is_empty()
+  tab.click("Try again")
+  expect tab.is_visible("1 of 29 openings tried") and notes(tab) == ["Cut nothing loses"]
+  cut(tab, 0, 1)
+  expect notes(tab).is_empty()
+}
+
+fn replay_until(tab: BrowserTab, opening: Str, verdict: Str) {
+  for _ in 0..40 {
+    tab.click(opening)
+    finish(tab, exit: if verdict == "Sunny wins" { "last" } else { "first" })
+    is_done = tab.is_visible(verdict)
+    tab.click("Start over")
+    if is_done { return }
+  }
+
+  panic("the game never came out that way")
+}
+
+test "a note says what its opening was worth, whoever won, and is made just once" {
+  tab = open_tab("/")
+  tab.type("Opponent", "Tipsy")
+  for _ in 0..2 {
+    replay_until(tab, css(".tray button"), "Sunny wins")
+    replay_until(tab, css("#arrow-1-0"), "Misty wins")
+    expect notes(tab) == ["Cut nothing loses", "Almost → Cold Coffee can win"]
+  }
+
+  cut(tab, 4, 3)
+  tab.click("Start over")
+  expect tab.is_visible("2 of 9 openings tried") and tab.count("Show me why") == 1
+}
+
+test "a game that's left one pick from its end adds no note, and Undo removes none" {
+  tab = open_tab("/")
+  tab.click("Cut nothing")
+  wait(10s)
+  tab.click("Start over")
+  expect notes(tab).is_empty()
+  lose_by_passing(tab)
+  tab.click("Undo")
+  expect notes(tab) == ["Cut nothing loses"]
+}
+
+test "it's the opening that stood at the end that's noted, and not one that was undone" {
+  tab = open_tab("/")
+  cut(tab, 4, 3)
+  tab.click("Undo")
+  beat_the_house(tab)
+  tab.click("Start over")
+  expect notes(tab) == ["Cold Coffee → Almost can win"]
+}
+
+test "the three strengths share their notes, and games with a friend neither add nor show any" {
+  tab = open_with_friend()
+  cut(tab, 1, 0)
+  tab.click("Cut nothing")
+  pick(tab, [2, 3, 1, 2])
+  tab.type("Opponent", "Tipsy")
+  expect tab.count(css(".notebook")) == 0
+  tab.type("Opponent", "Full strength")
+  lose_by_passing(tab)
+  for rival in ["Tipsy", "A regular", "Full strength"] {
+    tab.type("Opponent", rival)
+    expect notes(tab) == ["Cut nothing loses"]
+  }
+
+  tab.type("Opponent", "A friend, on this device")
+  expect tab.count(css(".notebook")) == 0
+}
+
+test "each side of a shuffle has its own notes, which can differ on the same arrow" {
+  tab = open_tab("/?shuffle=12")
+  tab.click("Cut Old Letters → Lucky Dime")
+  finish(tab)
+  tab.click("Play as Misty")
+  expect notes(tab).is_empty()
+  tab.click("Cut Top Down → Rain Again")
+  finish(tab)
+  tab.click("Start over")
+  expect notes(tab) == ["Top Down → Rain Again can win"]
+  tab.click("Forget these")
+  expect notes(tab).is_empty()
+  tab.click("Play as Sunny")
+  expect notes(tab) == ["Old Letters → Lucky Dime loses"]
+}
+
+test "each puzzle has its own notes, and forgetting them leaves the others and the awards" {
+  tab = open_tab("/?night=1")
+  beat_the_house(tab)
+  (others, awards) = (["/?night=2", "/?shuffle=1"], tab.stored(:local, "awards"))
+  for address in others {
+    tab.visit(address)
+    expect notes(tab).is_empty()
+    tab.click("Cut nothing")
+    finish(tab)
+  }
+
+  tab.visit("/?night=1")
+  tab.click("Forget these")
+  tab.reload()
+  expect notes(tab).is_empty() and awards is not none and tab.stored(:local, "awards") == awards
+  for address in others {
+    tab.visit(address)
+    expect notes(tab) == ["Cut nothing loses"]
+  }
+}
+
+test "two tabs that play at once keep each other's notes, and don't bring back forgotten ones" {
+  (one, other) = (open_tab("/?night=1"), open_tab("/?night=1"))
+  one.click("Cut nothing")
+  cut(other, 4, 3)
+  for tab in [one, other] { finish(tab) }
+  one.click("Try again")
+  expect notes(one) == ["Cut nothing loses", "Top Down → Confetti loses"]
+  one.click("Forget these")
+  other.click("Try again")
+  beat_the_house(other)
+  other.reload()
+  for tab in [one, other] { expect notes(tab) == ["Cold Coffee → Almost can win"] }
+}
