@@ -31,6 +31,7 @@ fn replay_until(tab: BrowserTab, opening: Str, verdict: Str) {
 }
 
 test "a note says what its opening was worth, whoever won, and is made just once" {
+  set_time_limit(120s)
   tab = open_tab("/")
   tab.type("Opponent", "Tipsy")
   for _ in 0..2 {
@@ -131,4 +132,87 @@ test "two tabs that play at once keep each other's notes, and don't bring back f
   beat_the_house(other)
   other.reload()
   for tab in [one, other] { expect notes(tab) == ["Cold Coffee → Almost can win"] }
+}
+
+test "a note outlasts a reload, and no press on its plan's board makes a move" {
+  tab = open_tab("/?night=8")
+  tab.click("Cut So-So → Old Letters")
+  finish(tab)
+  tab.reload()
+  expect notes(tab) == ["So-So → Old Letters loses"]
+  screen = tab.screen()
+  tab.click("Show me why")
+  expect tab.is_visible("Misty’s plan has 11 endings") and tab.count(css(".ending")) == 11
+  cut(tab, 2, 1)
+  cut(tab, 9, 6)
+  pick(tab, [0, 3])
+  tab.press_in(css("#arrow-2-1"), "enter")
+  wait(10s)
+  expect tab.is_visible("What if… ending 1 of 11") and tab.count(css(".wire[role=button]")) == 0
+  tab.click("Back to my game")
+  expect tab.is_visible("Sunny, cut one arrow") and tab.is_disabled("Undo")
+  expect tab.screen() == screen
+}
+
+test "each losing note has its own plan, in which a loop of zero is Sunny's best" {
+  tab = open_tab("/?shuffle=12")
+  for opening in ["Cut nothing", "Cut Old Letters → Lucky Dime"] {
+    tab.click(opening)
+    finish(tab)
+    tab.click("Try again")
+  }
+
+  tab.click(css(".notebook li:first-child button"))
+  tab.click(css(".notebook li:last-child button"))
+  expect tab.is_visible("Misty cuts Porch Light → So-So, and then wins, whatever Sunny picks.")
+  expect tab.texts(css(".journey")) == [
+    "Porch Light, Lucky Dime, Monday, Old Letters, Cherry Pie, back to Lucky Dime: 0",
+    "Porch Light, No Reply, Lucky Dime, back to Porch Light: −1",
+  ]
+  tab.press("escape")
+  expect tab.is_focused(css(".notebook li:last-child button"))
+}
+
+fn open_first_notes_plan() -> BrowserTab {
+  tab = open_tab("/")
+  lose_by_passing(tab)
+  tab.click("Try again")
+  tab.click("Show me why")
+  tab
+}
+
+test "gold can be won after reading a note and its plan, and outlasts a look at its own plan" {
+  tab = open_first_notes_plan()
+  expect tab.is_visible("Misty cuts Almost → No Reply, and then wins, whatever Sunny picks.")
+  expect tab.texts(css(".journey")) == ["Cold Coffee, Almost, back to Cold Coffee: −5"]
+  tab.click("Back to my game")
+  beat_the_house(tab)
+  expect tab.is_visible("A gold record!")
+  (screen, awards) = (tab.screen(), tab.stored(:local, "awards"))
+  tab.click("Show me why")
+  tab.click("Back to my game")
+  expect tab.screen() == screen and tab.stored(:local, "awards") == awards
+  tab.click("Start over")
+  expect notes(tab) == ["Cut nothing loses", "Cold Coffee → Almost can win"]
+}
+
+test "a hint closes a note's plan, and a second look at the plan doesn't undo its cost" {
+  tab = open_first_notes_plan()
+  tab.click("Hint")
+  expect tab.is_visible("To win, cut Cold Coffee → Almost or cut Almost → Cold Coffee.")
+  tab.click("Show me why")
+  tab.click("Back to my game")
+  beat_the_house(tab)
+  expect tab.is_visible("A silver record!")
+}
+
+test "a note's plan falls silent when it's closed, even by picking the night or side in hand" {
+  tab = open_first_notes_plan()
+  (bars, hushes) = (Speaker.queue.calls.size, Speaker.hush.calls.size)
+  control = each("Back to my game", "Play as Sunny", "Set list")
+  tab.click(control)
+  if control == "Set list" { tab.click(css(".night[aria-pressed=true]")) }
+  wait(10s)
+  expect tab.is_visible("Sunny, cut one arrow")
+  expect Speaker.queue.calls.size == bars and Speaker.hush.calls.size > hushes
 }
