@@ -53,10 +53,9 @@ fn is_safe(tab: BrowserTab, arrow: Str) -> Bool {
 
 // Plays on against the page until the game is over, always taking the first or the last exit.
 pub fn finish(tab: BrowserTab, exit: Str = "last") {
-  wait(30s)
   while tab.count(css(".verdict")) == 0 {
-    tab.click(css(".strip:{exit}-child"))
-    wait(30s)
+    strip = css(".strip:{exit}-child:enabled")
+    if tab.count(strip) == 1 { tab.click(strip) } else { wait(3s) }
   }
 }
 

@@ -55,6 +55,7 @@ pub live notes: List<Note> = if @history.moves.is_empty() and @seats.rival != :f
   []
 }
 
+pub fn note_on(opening: Move) -> Note? { @notes.first_where(note => note.opening == opening) }
 pub fn forget_notes() { tried.forget(@selection, @seats.side) }
 
 // Beating the page earns silver, or gold if it was at full strength and there was no hint or undo.

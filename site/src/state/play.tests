@@ -32,12 +32,13 @@ test "at full strength, the opponent punishes a pass from either side" {
 }
 
 test "over many games, only the full-strength opponent never lets its win slip" {
+  set_time_limit(120s)
   (rival, ever_slips) = each(("Full strength", false), ("A regular", true), ("Tipsy", true))
   tab = open_tab("/?night=2")
   tab.type("Opponent", rival)
   var has_slipped = false
   for _ in 0..25 {
-    tab.click("Cut nothing")
+    tab.click(css(".tray button", showing: "Cut nothing"))
     wait(12s)
     while tab.is_visible("Sunny, pick a record") {
       tab.click(css(".strip:last-child"))

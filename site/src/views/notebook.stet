@@ -3,13 +3,14 @@ import ../rules/game { Game }
 import ../rules/notes { Note }
 import ../state/play
 import ./endings { ShowMeWhy }
-import ./words { route, worth }
+import ./mark { CaptionedMark }
+import ./words { route }
 
 pub view Notebook(start: Game, notes: [Note]) {
   <section class="notebook panel" aria-label="Cuts I’ve tried">
     <header>
       <h2>"Cuts I’ve tried"</h2>
-      <button class="small ghost" on.click={play.forget_notes()}>"Forget these"</button>
+      <button class="small" on.click={play.forget_notes()}>"Forget these"</button>
     </header>
     <p class="tally muted">"{notes.size} of {start.moves().size} openings tried"</p>
     <ul>
@@ -23,8 +24,8 @@ view Entry(start: Game, note: Note) {
   live number = start.moves().find(note.opening) else panic("a note is about a legal opening")
 
   <li>
-    <span id="note-{@number}" class="note" class.winning={note.can_win}>
-      {@name}" "<strong>{worth(note)}</strong>
+    <span id="note-{@number}" class="note">
+      {@name}" "<CaptionedMark note={note}/>
     </span>
     if not note.can_win {
       <ShowMeWhy

@@ -140,6 +140,7 @@ test "a note outlasts a reload, and no press on its plan's board makes a move" {
   finish(tab)
   tab.reload()
   expect notes(tab) == ["So-So → Old Letters loses"]
+  expect tab.name_of(css(".wire:has(.mark)")) == "Cut So-So → Old Letters, tried: loses"
   screen = tab.screen()
   tab.click("Show me why")
   expect tab.is_visible("Misty’s plan has 11 endings") and tab.count(css(".ending")) == 11
@@ -215,4 +216,29 @@ test "a note's plan falls silent when it's closed, even by picking the night or 
   wait(10s)
   expect tab.is_visible("Sunny, cut one arrow")
   expect Speaker.queue.calls.size == bars and Speaker.hush.calls.size > hushes
+}
+
+test "noted openings carry marks that differ in shape and are read out, until the first cut" {
+  tab = open_tab("/")
+  lose_by_passing(tab)
+  tab.click("Try again")
+  cut(tab, 4, 3)
+  finish(tab)
+  tab.click("Try again")
+  beat_the_house(tab)
+  tab.reload()
+  expect tab.count(css(".cabinet .mark")) == 3
+  for (control, shape, name) in [
+    (".tray button", "rect", "Cut nothing, tried: loses"),
+    ("#arrow-4-3", "rect", "Cut Top Down → Confetti, tried: loses"),
+    ("#arrow-0-1", "circle", "Cut Cold Coffee → Almost, tried: can win"),
+  ] {
+    expect tab.count(css("{control} .mark {shape}")) == 1 and tab.name_of(css(control)) == name
+  }
+
+  tab.click(css(".notebook li:first-child button"))
+  expect tab.count(css(".cabinet .mark")) == 0
+  tab.press("escape")
+  tab.press_in(css(each(".tray button", "#arrow-4-3", "#arrow-0-1")), "enter")
+  expect tab.count(css(".deed")) == 1 and tab.count(css(".mark")) == 0
 }

@@ -5,6 +5,7 @@ import ../rules/jukebox { Arrow }
 import ../state/medley
 import ../state/play
 import ../state/what_if
+import ./mark { CaptionedMark, worth }
 import ./trophy { Trophy }
 import ./words { signed, title, tone }
 
@@ -19,11 +20,14 @@ pub view Tray() {
     } else if game.is_over() {
       <Encore/>
     } else if game.is_cutting() {
+      note = play.note_on(:pass)
       <button
+        aria-label={note.map(tried => "Cut nothing, tried: {worth(tried)}")}
         disabled={not play.is_persons_turn}
         on.click={if is_first_click(event) { play.make(:pass) }}
       >
         "Cut nothing"
+        if note is some(tried) { <CaptionedMark note={tried}/> }
       </button>
     } else {
       for arrow in game.jukebox.arrows_from(game.current()) key (arrow.from, arrow.to) {

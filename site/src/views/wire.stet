@@ -5,6 +5,7 @@ import ../rules/jukebox { Arrow }
 import ../state/play
 import ../state/what_if
 import ./layout { Pose }
+import ./mark { Mark, worth }
 import ./words { route, title }
 
 type Standing = idle | cuttable | choice | traveled | looped | left_out | cut
@@ -38,7 +39,9 @@ pub view Wire(game: Game, arrow: Arrow, pose: Pose) {
   live is_deciding = not what_if.is_open
     and play.review is some(review)
     and play.history.moves[review.deciding_turn].arrow() == arrow
+  live note = if @look == :cuttable { play.note_on(:cut(arrow)) } else { none }
   live label = match @look {
+    :cuttable if @note is some(note) => "Cut {route(game, arrow)}, tried: {worth(note)}"
     :cuttable => "Cut {route(game, arrow)}"
     :cut => "{route(game, arrow)}, which is cut"
     else => route(game, arrow)
@@ -72,7 +75,11 @@ pub view Wire(game: Game, arrow: Arrow, pose: Pose) {
     } else {
       <path class="shaft" d="M-37 0H37M25 -11L38 0L25 11"/>
     }
-    if @look is :cut | :cuttable { <Scissors/> }
+    if @note is some(note) {
+      <g transform="rotate({-pose.degrees})"><Mark note={note}/></g>
+    } else if @look is :cut | :cuttable {
+      <Scissors/>
+    }
     if @is_deciding { <Star degrees={-pose.degrees}/> }
   </g>
 }

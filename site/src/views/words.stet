@@ -2,7 +2,6 @@
 import ../music/songs { song }
 import ../rules/game { Game, Move }
 import ../rules/jukebox { Arrow }
-import ../rules/notes { Note }
 
 pub fn signed(number: Int) -> Text {
   if number > 0 { "+{number}" } else if number < 0 { "−{-number}" } else { "0" }
@@ -63,10 +62,6 @@ fn instruction(game: Game, move: Move) -> Text {
     :cut(arrow) => "cut {route(game, arrow)}"
     :follow(arrow) => "pick {title(game, arrow.to)}"
   }
-}
-
-pub fn worth(note: Note) -> Str {
-  if note.can_win { "can win" } else { "loses" }
 }
 
 // The class that colors a mood or a total for the patron whom it favors.
