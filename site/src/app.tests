@@ -14,6 +14,8 @@ test "the help opens and closes" {
   tab = open_tab("/")
   tab.click("Help")
   expect tab.has_text(css("dialog"), "Every record keeps a way out.")
+  expect tab.has_text(css("dialog"), "Show me why")
+    and tab.has_text(css("dialog"), "Cuts I’ve tried")
   tab.press("escape")
   expect tab.count(css("dialog")) == 0
 }

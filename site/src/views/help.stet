@@ -28,6 +28,17 @@ pub view HelpDialog(on.close) {
       "Sunny wins if the total is more than 0, and Misty wins otherwise. Look for the loops "
       "that your opponent could trap you in, and remember that they cut after you."
     </p>
+    <p>
+      <strong>"Show me why "</strong>
+      "opens the winner’s plan once a game is over, with an ending for every way that the loser "
+      "could play against it. Step through them on the board. Your own game stays as it was."
+    </p>
+    <p>
+      <strong>"Cuts I’ve tried "</strong>
+      "notes how each finished game against the house began. Before your next first cut, a tick "
+      "marks an opening that can win, and a cross one that loses. Reading notes and plans never "
+      "costs you a gold record."
+    </p>
     <p class="muted">
       "During a game, you can hear any record that you can’t pick by pressing it."
     </p>
