@@ -2,6 +2,7 @@
 import random
 import test_tabs { BrowserTab, css }
 import ../music/score { Bar, medley_bar, phrase }
+import ../music/songs { song }
 import ../music/speaker { Speaker }
 import ../puzzles/set_list { night, night_count }
 import ../rules/jukebox { Mood, Record }
@@ -81,6 +82,61 @@ fn Model.outlook(self, arrow: (Int, Int)) -> Text {
   "Ends it: the loop is {moods.sum()}"
 }
 
+fn Model.is_sunnys_turn(self) -> Bool { @headline().starts_with("Sunny") }
+fn Model.after(self, turn: (Int, Int)?) -> Model { Model { ..self, turns: @turns + [turn] } }
+fn Model.first(self, turns: Int) -> Model { Model { ..self, turns: @turns[..turns] } }
+
+// The endings of a patron's simplest winning plan, or none if they have no such plan.
+fn Model.plan(self, for_sunny: Bool) -> List<Model>? {
+  moods = @loop_moods()
+  if not moods.is_empty() {
+    return if (moods.sum() > 0) == for_sunny { [self] } else { none }
+  }
+
+  if @is_sunnys_turn() == for_sunny {
+    plans = @choices().filter_map(choice => @after(choice).plan(for_sunny))
+    return plans.min_by(plan => (plan.size, plan.sum(ending => ending.turns.size)))
+  }
+
+  var endings = List<Model>()
+  for choice in @choices() { endings += try @after(choice).plan(for_sunny) }
+  endings
+}
+
+// The endings that Show me why lists for a finished game.
+fn Model.why(self) -> List<Model> {
+  sunny_won = @loop_moods().sum() > 0
+  var kept = @turns.size
+  while kept > 1 and @first(kept - 1).plan(sunny_won) is not none { kept -= 1 }
+  if kept == 1 and sunny_won == @sunny_opens { kept = 2 }
+  endings = @first(kept).plan(sunny_won) else panic("the winner has a plan")
+  sign = if sunny_won { 1 } else { -1 }
+  endings.sorted_by(ending => (sign * ending.loop_moods().sum(), ending.turns.size))
+}
+
+fn Model.journey(self) -> Text {
+  titles = @path().map(id => song(@mood(id)).title)
+  "{titles[..titles.size - 1].join(", ")}, back to {titles[titles.size - 1]}: {@loop_moods().sum()}"
+}
+
+fn expect_plan(tab: BrowserTab, endings: [Model]) {
+  tab.click("Show me why")
+  expect tab.texts(css(".journey")).map(text => with_plain_signs(text))
+    == endings.map(ending => ending.journey())
+  tab.click(css(".ending:last-child input"))
+  last = endings[endings.size - 1]
+  expect tab.count(css(".wire:is(.cut, .traveled, .looped)"))
+    == last.turns.count(turn => turn is not none)
+  for number, turn in last.turns {
+    (from, to) = turn else continue
+    is_looped = number >= last.turns.size - last.loop_moods().size
+    look = if number < 2 { "cut" } else if is_looped { "looped" } else { "traveled" }
+    expect tab.count(css("#arrow-{from}-{to}.{look}")) == 1
+  }
+
+  expect Speaker.queue.calls.last()?.args.bar == last.bar()
+}
+
 fn expect_labels(tab: BrowserTab, model: Model) {
   ids = List.filled_by(model.records.size, id => id)
   expect numbers_in(tab, ".disc .mood") == ids.map(id => Int(model.mood(id)))
@@ -129,4 +185,5 @@ test "on every night, the page shows, offers and sounds the same game as the mod
 
   expect numbers_in(tab, ".sum li:not(.total) strong") == model.loop_moods()
   expect numbers_in(tab, ".sum .total strong") == [model.loop_moods().sum()]
+  expect_plan(tab, model.why())
 }
