@@ -84,3 +84,20 @@ test("Enter acts just once on a plan's buttons, however long it's held", async (
     assert.equal(await headline(), expected)
   }
 })
+
+// No opening of any night or shuffle leads to more endings.
+test("all 92 endings of the largest plan can be reached, with the board in view", async () => {
+  await play("/?shuffle=72520", ["3-2", "9-6"], [1, 4, 7, 4])
+  await click("#why")
+  const listed = await onEach(".journey", it => it.textContent)
+  assert.equal(new Set(listed).size, 92)
+  for (const journey of listed) {
+    assert.deepEqual(await onEach(".marquee .detail", it => it.textContent), [journey])
+    await click("[aria-label='Next ending']")
+  }
+
+  await onEach(".ending:last-child input", it => it.focus())
+  for (const box of await boxes(".board, .ending:last-child input")) {
+    assert.ok(0 <= box.top && box.bottom <= desktop.height)
+  }
+})
