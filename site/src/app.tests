@@ -20,6 +20,13 @@ test "the help opens and closes" {
   expect tab.count(css("dialog")) == 0
 }
 
+test "on a phone, the help opens at its top" {
+  tab = open_tab("/")
+  tab.resize(390, 664)
+  tab.click("Help")
+  expect_in_view(tab, [css("dialog h2")], 664)
+}
+
 test "the largest night stands upright on a phone, and fits" {
   tab = open_tab("/?night=10")
   tab.resize(360, 740)

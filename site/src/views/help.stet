@@ -3,8 +3,8 @@ import widgets/dialog
 import widgets/shortcuts
 import ../state/keys
 
-pub view Primer() {
-  <h2>"How to play"</h2>
+pub view Primer(...h2) {
+  <h2 ...>"How to play"</h2>
   <ol>
     <li>
       <strong>"Cut. "</strong>
@@ -23,7 +23,8 @@ pub view Primer() {
 
 pub view HelpDialog(on.close) {
   <dialog.Dialog class="roomy" aria-label="Help" on.close={on.close()}>
-    <Primer/>
+    // If Close had the focus, a short window would open at the foot of the help.
+    <Primer tabindex="-1" autofocus/>
     <p>
       "Sunny wins if the total is more than 0, and Misty wins otherwise. Look for the loops "
       "that your opponent could trap you in, and remember that they cut after you."
