@@ -36,7 +36,8 @@
   box-shadow: none;
 }
 
-.what-if .detail { color: var(--paper) }
+/* With room for the longest ending, the buttons stay put from one to the next. */
+.what-if .detail { min-height: 2lh; color: var(--paper); font-size: .9rem; line-height: 1.2 }
 
 .marquee { min-height: 6.5rem; padding: 1rem 1rem 0; text-align: center }
 .marquee p { margin: 0; color: var(--muted-foreground) }
@@ -59,8 +60,6 @@ h2 {
   .glass { border-width: 2px; border-radius: 50% 50% .6rem .6rem / 4.1rem 4.1rem .6rem .6rem }
   .marquee { min-height: 6.75rem; font-size: .85rem }
   h2 { font-size: 1.3rem }
-
-  /* With room for three lines, the buttons stay put from one ending to the next. */
   .what-if .marquee { padding: .6rem .4rem 0 }
-  .what-if .detail { min-height: 3lh; line-height: 1.25 }
+  .what-if .detail { min-height: 3lh; font-size: inherit }
 }

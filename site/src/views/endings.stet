@@ -6,7 +6,9 @@ import ./words { journey, route, signed, titles }
 
 pub view Endings(plan: Plan) {
   <section class="plan panel {plan.winner.name}" aria-label="The winner’s plan">
-    <h2>"{plan.winner.title}’s plan has {what_if.endings.size.with_noun("ending", "endings")}"</h2>
+    <h2 id="plan-title">
+      "{plan.winner.title}’s plan has {what_if.endings.size.with_noun("ending", "endings")}"
+    </h2>
     <p class="gist">{gist(plan)}</p>
     <div class="endings" role="radiogroup" aria-label="Endings">
       for place, ending in what_if.endings key place { <Ending place={place} ending={ending}/> }
@@ -50,6 +52,9 @@ pub view ShowMeWhy(id: HtmlName, start: Game, ...button) {
     class="small"
     on.click={
       what_if.open(start, id)
+
+      // Where both can't be seen at once, the board comes first.
+      Window.scroll_into_view("plan-title")
       Window.scroll_into_view("jukebox")
       Window.focus("stepper")
     }

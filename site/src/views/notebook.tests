@@ -1,5 +1,8 @@
+import json
 import test_tabs { BrowserTab, css, open_tab, wait }
 import ../music/speaker { Speaker }
+import ../puzzles/set_list { night }
+import ../state/tried { Attempt }
 import ../steps {
   SilentSpeaker, beat_the_house, cut, finish, lose_by_passing, lose_the_last_night,
   open_with_friend, pick,
@@ -241,4 +244,19 @@ test "noted openings carry marks that differ in shape and are read out, until th
   tab.press("escape")
   tab.press_in(css(each(".tray button", "#arrow-4-3", "#arrow-0-1")), "enter")
   expect tab.count(css(".deed")) == 1 and tab.count(css(".mark")) == 0
+}
+
+test "with every opening of the last night tried, the last note's plan opens in view" {
+  set_time_limit(120s)
+  tab = open_tab("/?night=10")
+  for opening in night(10).puzzle.opening(:sunny).moves() {
+    saved = json.encode(Attempt { selection: :night(10), side: :sunny, opening })
+    tab.store_file("tried/{saved}", saved.bytes)
+  }
+
+  tab.reload()
+  expect tab.is_visible("29 of 29 openings tried")
+  expect notes(tab).filter(note => not note.ends_with("loses")) == ["Maybe → Empty Chair can win"]
+  tab.click(css(".notebook li:last-child button"))
+  for box in tab.bounding_boxes(css(".board, .gist")) { expect 0.0 <= box.y <= 800.0 - box.height }
 }

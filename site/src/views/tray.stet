@@ -60,7 +60,12 @@ view TitleStrip(game: Game, arrow: Arrow) {
 view Stepper() {
   // Moving the focus would scroll a phone away from the board, so that's only done for a key.
   fn go_back(event: PointerEvent) {
-    if event.click_count == 0 { what_if.close_and_refocus() } else { what_if.close() }
+    if event.click_count == 0 {
+      what_if.close_and_refocus()
+    } else {
+      what_if.close()
+      Window.scroll_into_view("jukebox")
+    }
   }
 
   <div
