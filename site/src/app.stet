@@ -6,6 +6,7 @@ import ./state/awards
 import ./state/keys
 import ./state/play
 import ./state/sound
+import ./state/tried
 import ./state/what_if
 import ./views/booth { Booth }
 import ./views/cabinet { Cabinet }
@@ -32,6 +33,19 @@ claim before awards.hang(award) {
     and award.side == play.seats.side
     and play.seats.rival != :friend
     and (award.metal == :silver or play.seats.rival == :full)
+}
+
+// Only a move can earn an award or a note, so looking at a plan can't.
+claim never uses awards.hang except [play.advance]
+claim never uses tried.add except [play.advance]
+
+// A note is only made of the opening of a game against the page that has just finished.
+claim before tried.add(attempt) {
+  play.game.is_over()
+    and play.seats.rival != :friend
+    and play.history.moves.first() == attempt.opening
+    and attempt.selection == play.selection
+    and attempt.side == play.seats.side
 }
 
 view Page() {
