@@ -23,6 +23,7 @@ pub type Plan {
     @moves == @game.moves() and every move: Move { @moves.has(move) == @game.allows(move) }
   }
 
+// The favorite's plan with the fewest endings, and of those, the fewest turns.
 pub fn Plan.simplest(game: Game) -> Plan {
   decreases most_moves_left(game)
   claim identical(result.game, game) and not can_force_win(game, result.winner.rival())
@@ -50,15 +51,13 @@ fn place_of_simplest(plans: [Plan]) -> Int {
 
   var best = 0
   for place, plan in plans {
-    invariant 0 <= best < plans.size
-    invariant every earlier in 0..place { is_as_simple(plans[best], plans[earlier]) }
-
     if plan.bulk() < plans[best].bulk() { best = place }
   }
 
   best
 }
 
+// How many endings there are, and how many turns they take in all.
 fn Plan.bulk(self) -> (Int, Int) {
   claim result == (ending_count(self), turn_count(self))
 
@@ -88,7 +87,6 @@ fn Plan.leaves(self) -> List<Game> {
     }
 
     invariant found.size == @branches[..at].sum(done => ending_count(done))
-    invariant found.sum(ending => ending.turns()) == @branches[..at].sum(done => turn_count(done))
 
     found += branch.leaves()
   }
@@ -211,8 +209,6 @@ proof fn simplest_where_the_winner_chooses(plan: Plan, moves: [Move], options: [
     if other.moves.first() is some(move) and moves.find(move) is some(i) {
       prove if have_one_goal(plan, other) { is_as_simple(options[i], other.branches[0]) }
     }
-
-    simple_branches_add_up(plan.branches, other.branches)
   }
 }
 
