@@ -2,6 +2,7 @@ import json
 import test_tabs { BrowserTab, css, open_tab, wait }
 import ../music/speaker { Speaker }
 import ../puzzles/set_list { night }
+import ../rules/jukebox { Arrow }
 import ../state/tried { Attempt }
 import ../steps {
   SilentSpeaker, beat_the_house, cut, finish, lose_by_passing, lose_the_last_night,
@@ -259,4 +260,25 @@ test "with every opening of the last night tried, the last note's plan opens in 
   expect notes(tab).filter(note => not note.ends_with("loses")) == ["Maybe → Empty Chair can win"]
   tab.click(css(".notebook li:last-child button"))
   for box in tab.bounding_boxes(css(".board, .gist")) { expect 0.0 <= box.y <= 800.0 - box.height }
+}
+
+test "older awards and settings are kept, and a damaged or impossible note is passed over" {
+  tab = open_tab("/")
+  tab.store(:local, "awards", `[{"night":1,"side":"misty","metal":"gold"}]`)
+  tab.store(:local, "seats", `{"side":"misty","rival":"regular"}`)
+  last_exit = Attempt {
+    selection: :night(2),
+    side: :misty,
+    opening: :cut(Arrow { from: 4, to: 2 }),
+  }
+
+  tab.store_file("tried/impossible", json.encode(last_exit).bytes)
+  tab.store_file("tried/damaged", "[1,".bytes)
+  tab.reload()
+  expect tab.is_visible("Night 2 · Happy Hour") and tab.is_visible("Misty, cut one arrow")
+  expect tab.value("Opponent") == "regular" and notes(tab).is_empty()
+  tab.click("Cut nothing")
+  finish(tab)
+  tab.reload()
+  expect notes(tab) == ["Cut nothing loses"]
 }
