@@ -6,7 +6,7 @@ It's written in Stet, whose pages are experimental. It has been tried only in Ch
 
     stet run --watch       # serves it on port 8080, and needs Node 22.15 or later
     stet test              # runs the tests, a few of them in Chromium
-    stet test --scripts    # also records the built page's sound, and measures it
+    stet test --scripts    # also plays the built page, and measures its sound
     stet prove             # proves the claims
     stet release           # writes the site to site/dist
 
@@ -38,8 +38,8 @@ Every verdict has this button, which opens the winner's plan.
 
 - **A plan starts just after the deciding turn.** If that was the winner's opening, it starts after the loser's actual cut or pass.
 - **It has one move wherever the winner chooses, and every legal move wherever the loser does.** Each way through it is an ending. If the deciding turn was the last, that game is the only ending.
-- **The plan that's shown has the fewest endings,** and of those, the fewest turns summed over its endings. The ending whose total is best for the loser is listed first, and for equal totals, the shorter. Other ties go by the order of the records.
-- **One ending is chosen at a time,** starting with the first. The board draws it as a what-if, and its medley plays in place of any other. The arrows under the board step through the endings, and go round from the last to the first.
+- **The plan that's shown has the fewest endings,** and of those, the fewest turns summed over its endings. The ending whose total is best for the loser is listed first, and for equal totals, the shorter. Other ties go to a pass, and then by the order of the records.
+- **One ending is chosen at a time,** starting with the first. The board draws it as a what-if, and its medley plays in place of any other. Two buttons under the board step through the endings, and go round from the last to the first.
 - **A plan has a pause of its own.** It opens playing, and a pause holds from one ending to the next. Your game's medley comes back paused only if you left it so.
 - **Pressing the board makes no move while a plan is open.** Back to my game or Escape closes it. Anything else that acts on the game closes it and then acts as usual, and so does picking the night or the side that you already have.
 
@@ -68,6 +68,9 @@ These are proved for every jukebox and every game, in site/src/rules.
 - The winner had a forced win at every point after the choice that's named as deciding, and no earlier choice is like that. If it's called a slip, then the loser made it, and the moves that are found in its place are exactly those that would have forced a win.
 - After the turn that's found to seal the ending, no line of play could change the winner, and no earlier turn is like that.
 - Going back to a turn keeps the earlier turns, and restores the position just as it was. The turn that's found for an undo is the latest on which the given patrons had a choice.
+- A plan has one move wherever the winner chooses, and every legal move wherever the loser does. Its list of endings leaves out no choice of the loser's, and each is a legal game that the winner wins.
+- No winning plan from the same position has fewer endings, or as many and fewer turns. The endings are listed best for the loser first, and then shortest first. The plan that's found for a finished game is its winner's. That it starts at the right turn is only tested.
+- Given a jukebox and the openings that were tried on it, each legal one gets just one note, and no other opening gets any. A note says "can win" exactly when the opener could still force a win.
 - Turning a jukebox over for Misty reverses every mood and label, and keeps every arrow.
 
 These are proved about the page's state, in app.stet and state/play.stet. They rest on Stet's experimental model of a page.
@@ -75,6 +78,8 @@ These are proved about the page's state, in app.stet and state/play.stet. They r
 - Every move that the page makes for the full-strength opponent keeps a win if it has one. That it does move is only tested.
 - Nothing is sent to the speaker while the sound is off.
 - An award is given only when your side has beaten the page, only for the night that you won, and a gold one only at full strength. That a win does earn one, that earlier ones are kept, and that a hint or an undo makes it silver, are only tested.
+- An opening is saved only when a game against the page has finished with it, and under that game's puzzle and side. That it is saved, that it's found again for just that puzzle and side, and what Forget these clears, are only tested.
+- Only a move can add an award or a note. That looking at a plan makes no move, and leaves your game and your notes alone, is only tested.
 
 A shuffle is checked each time that it's dealt, and dealing goes on until one passes. It's proved that those checks ensure the following.
 
@@ -85,22 +90,23 @@ No proof rules out a panic, or says that dealing ends. slow/every_shuffle.stet d
 
 These are only tested.
 
-- The page draws and words the rules' answers correctly, and its buttons pass them the right move or turn. One game of each night, from each side, is compared with a plain model of the rules, along with its labels, its phrases and the first bar of its medley.
+- The page draws and words the rules' answers correctly, and its buttons pass them the right move or turn. One game of each night, from each side, is compared with a plain model of the rules, along with its labels, its phrases, the first bar of its medley and its plan.
 - The ten nights can be won from either side, and not by passing.
 - Every record of a puzzle can be reached, and arrows join only neighbors. Four shuffles are written out, to catch a change in what an address deals.
 - The weaker opponents do slip, and the tipsy one more often.
 - The notes of the phrases and medleys, and when they start and stop. The opponent hears each record out before it picks.
 - The sound itself. test/sound.mjs records the built page in Chromium, on a simulated clock. All 19 phrases, the snip and one medley of each kind can be heard and don't clip. It also checks the tunes of a few bars, and that a medley keeps time and falls silent when it's paused. Nothing judges the balance of the mix.
+- Choosing an ending, its medley, closing a plan, and the notes' marks. test/plans.mjs steps through a plan of 92 endings on the built page. No opening of any night or shuffle led to more, in a search of them all.
 - Hints, undo, addresses, the keyboard and the phone's layout. A key that's held acts once.
 
 ## The code
 
 | In site/src | What it has |
 |-|-|
-| rules/ | The jukebox, the game, perfect play, the opponent and the review of a finished game |
+| rules/ | The jukebox, the game, perfect play, the opponent, the review of a finished game, plans and notes |
 | puzzles/ | The ten nights, and the shuffle |
 | music/ | The songs, their arrangements and the synthesizer |
-| state/ | The game in hand, the medley and what's saved |
+| state/ | The game in hand, the plan that's open, the medley and what's saved |
 | views/ | The drawing and the panels, each with its styles |
 
-It uses Stet's look, icons, dialog, toasts, tooltips and shortcuts. It leaves out extra/undo, which hides its earlier steps, because the review has to read them all. It leaves out extra/data_table, because the turns are a short numbered list that only makes sense in one order.
+It uses Stet's look, icons, dialog, toasts, tooltips and shortcuts. It leaves out extra/undo, which hides its earlier steps, because the review has to read them all. It leaves out extra/data_table, because the turns, the endings and the notes are lists that only make sense in one order. The endings are radio buttons. They aren't in extra/tree_view, because they're ordered by total and not by branch, or in widgets/tabs, because the board that they change isn't a panel of theirs.
