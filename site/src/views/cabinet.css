@@ -37,7 +37,14 @@
 }
 
 /* With room for the longest ending, the buttons stay put from one to the next. */
-.what-if .detail { min-height: 2lh; color: var(--paper); font-size: .9rem; line-height: 1.2 }
+.what-if .detail {
+  min-height: 2lh;
+  padding-inline: 8%;
+  color: var(--paper);
+  font-size: .9rem;
+  line-height: 1.2;
+  text-wrap: balance;
+}
 
 .marquee { min-height: 6.5rem; padding: 1rem 1rem 0; text-align: center }
 .marquee p { margin: 0; color: var(--muted-foreground) }
@@ -61,5 +68,5 @@ h2 {
   .marquee { min-height: 6.75rem; font-size: .85rem }
   h2 { font-size: 1.3rem }
   .what-if .marquee { padding: .6rem .4rem 0 }
-  .what-if .detail { min-height: 3lh; font-size: inherit }
+  .what-if .detail { min-height: 3lh; padding: 0; font-size: inherit }
 }
