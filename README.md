@@ -32,6 +32,19 @@ Tab and Enter reach the arrows and records. H gives a hint, U undoes, R starts o
 - **Advice names at most two winning moves,** and lights the arrows of them all.
 - **A shuffle that's too easy for Misty isn't dealt afresh.** That's about one in twenty. The Shuffle button passes over it, but its address still opens.
 
+### Trying an opening again
+
+A reply is the opponent's cut or pass.
+
+- **At every strength, the opponent prefers a reply that it hasn't yet given to that opening.** When it has no new one to give, it begins another round, and where it can, not with the reply that it gave last.
+- **Full strength never gives up a win for the sake of a new reply,** since the brief says that it wins whenever it can. So against a losing opening it goes round just its winning replies, and repeats itself if there's only one. Otherwise a round has every legal reply, as it always does for Tipsy and A regular.
+- **Within a round, it chooses as it does at any other turn,** from the replies that are left.
+- **A reply counts as soon as it's made,** even if that game is then undone or left unfinished, and however you came back to the opening. Cuts in a plan, or in a game with a friend, don't count.
+- **Each night and each shuffle remembers separately for each side, strength and opening.** This belongs to one tab. It outlasts a visit to another puzzle, and Forget these, but a reload clears it.
+- **If the opening has had a reply before, the second line of "Turn by turn" gives the latest earlier one,** as "Last time: Monday → Maybe" or "Last time: no cut". That stays the same for as long as this game's reply stands.
+
+Two things must always hold: the opponent doesn't repeat a reply needlessly, and "Last time" names the reply that it really gave the time before.
+
 ### Show me why
 
 Every verdict has this button, which opens the winner's plan.
