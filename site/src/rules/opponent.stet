@@ -3,6 +3,7 @@ import random { Rng }
 import ./forecast { can_force_win, favorite, winning_moves }
 import ./game { Game, Move }
 import ./jukebox { Patron }
+import ./replies { Replies }
 
 pub table Strength | careless_percent: Int {
   tipsy            | 70
@@ -10,7 +11,8 @@ pub table Strength | careless_percent: Int {
   full             | 0
 }
 
-pub fn choose(game: Game, strength: Strength, edit rng: Rng) -> Move {
+// Only its cut has earlier replies to vary from.
+pub fn choose(game: Game, strength: Strength, edit rng: Rng, earlier: Replies = Replies()) -> Move {
   require not game.is_over()
   claim game.allows(result)
 
@@ -28,18 +30,46 @@ pub fn choose(game: Game, strength: Strength, edit rng: Rng) -> Move {
     can_force_win(game.after(result), game.mover())
   }
 
-  // With no win to be had, it plays on if it can, and leaves its rival the most ways to slip.
+  claim not repeats_needlessly(game, strength, earlier, result)
+
+  // With no win to be had, it plays on if it can, and leaves its rival as many ways to slip as any
+  // move that's new to this round would.
   claim if strength == :full and not can_force_win(game, game.mover()) {
     every move in game.moves() {
-      if not game.after(move).is_over() {
+      if not earlier.round.has(move) and not game.after(move).is_over() {
         not game.after(result).is_over() and slips_after(game, result) >= slips_after(game, move)
       }
     }
   }
 
   is_careless = rng.below(100) < strength.careless_percent
-  choices = if is_careless { game.moves() } else { best_moves(game) }
+  choices = if is_careless {
+    earlier.due(game.moves())
+  } else {
+    best_moves(game, strength, earlier)
+  }
+
   choices[rng.below(choices.size)]
+}
+
+// Whether this reply is a repeat, though there was a newer one that this strength could have given.
+pub spec fn repeats_needlessly(
+  game: Game,
+  strength: Strength,
+  earlier: Replies,
+  reply: Move,
+) -> Bool {
+  any other in game.moves() {
+    is_newer = (earlier.round.has(reply) and not earlier.round.has(other))
+      or (earlier.round.last() == reply and other != reply)
+    is_newer and (strength != :full or keeps_any_win(game, other))
+  }
+}
+
+pub spec fn keeps_any_win(position: Game, move: Move) -> Bool {
+  mover = position.mover()
+  position.allows(move)
+    and (can_force_win(position.after(move), mover) or not can_force_win(position, mover))
 }
 
 // How many of the replies to a move would give the patron who made it a forced win.
@@ -51,11 +81,16 @@ spec fn slips_after(game: Game, move: Move) -> Int {
 }
 
 // With no win to be had, the best moves are those that give the rival the most ways to go wrong.
-fn best_moves(game: Game) -> List<Move> {
+fn best_moves(game: Game, strength: Strength, earlier: Replies) -> List<Move> {
   winning = winning_moves(game)
-  if not winning.is_empty() { return winning }
-  trickiest = game.moves().max_by(move => traps(game.after(move), game.mover()))
-    else panic("nobody is ever stuck")
+
+  // Full strength would sooner repeat itself than let a win go.
+  if strength == :full and not winning.is_empty() { return earlier.due(winning) }
+  due = earlier.due(game.moves())
+  due_wins = due.filter(move => winning.has(move))
+  if not due_wins.is_empty() { return due_wins }
+  trickiest =
+    due.max_by(move => traps(game.after(move), game.mover())) else panic("nobody is ever stuck")
   [trickiest]
 }
 

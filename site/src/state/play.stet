@@ -3,12 +3,12 @@ import random
 import ../music/score { Bar }
 import ../puzzles/selection { Selection }
 import ../puzzles/shuffle { is_subtle_for_both, shuffle_count, skip_easy_numbers }
-import ../rules/forecast { can_force_win, winning_moves }
+import ../rules/forecast { winning_moves }
 import ../rules/game { Game, Move }
 import ../rules/history { History }
 import ../rules/jukebox { Patron }
 import ../rules/notes { Note, notes_on }
-import ../rules/opponent
+import ../rules/opponent { keeps_any_win }
 import ../rules/review { Review }
 import ./address
 import ./awards { Award, Metal }
@@ -103,12 +103,6 @@ fn advance(move: Move) {
   } else if move is :cut(_) {
     sound.play_now(score.snip())
   }
-}
-
-spec fn keeps_any_win(position: Game, move: Move) -> Bool {
-  mover = position.mover()
-  position.allows(move)
-    and (can_force_win(position.after(move), mover) or not can_force_win(position, mover))
 }
 
 fn phrase_of(id: Int) -> Bar { score.phrase(@game.jukebox.records[id].mood) }
