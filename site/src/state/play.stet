@@ -4,14 +4,16 @@ import ../music/score { Bar }
 import ../puzzles/selection { Selection }
 import ../puzzles/shuffle { is_subtle_for_both, shuffle_count, skip_easy_numbers }
 import ../rules/forecast { winning_moves }
-import ../rules/game { Game, Move }
+import ../rules/game { Game, Move, cut_turns }
 import ../rules/history { History }
 import ../rules/jukebox { Patron }
 import ../rules/notes { Note, notes_on }
 import ../rules/opponent { keeps_any_win }
+import ../rules/replies { Replies }
 import ../rules/review { Review }
 import ./address
 import ./awards { Award, Metal }
+import ./memory { Occasion }
 import ./saved { Seats }
 import ./sound
 import ./tried
@@ -58,6 +60,21 @@ pub live notes: List<Note> = if @history.moves.is_empty() and @seats.rival != :f
 pub fn note_on(opening: Move) -> Note? { @notes.first_where(note => note.opening == opening) }
 pub fn forget_notes() { tried.forget(@selection, @seats.side) }
 
+// What this game's reply is remembered under. It's none before the opening, and against a friend.
+fn occasion() -> Occasion? {
+  Occasion {
+    selection: @selection,
+    side: @seats.side,
+    strength: try @seats.rival.strength,
+    opening: try @history.moves.first(),
+  }
+}
+
+// The replies that the opponent's next move should differ from. For a pick, there are none.
+fn earlier_replies() -> Replies {
+  if @game.is_cutting() and occasion() is some(now) { memory.replies(now) } else { Replies() }
+}
+
 // Beating the page earns silver, or gold if it was at full strength and there was no hint or undo.
 pub fn award() -> Award? {
   :night(night) = @selection else return none
@@ -89,6 +106,7 @@ fn advance(move: Move) {
 
   // A bare address is left alone until the game begins, so that it can be bookmarked.
   if @history.moves.size == 1 { address.show(@selection, @seats.side) }
+  if @history.moves.size == cut_turns and occasion() is some(now) { memory.add(now, move) }
   if award() is some(won) { awards.hang(won) }
   if @game.is_over() and @seats.rival != :friend {
     tried.add(tried.Attempt {
@@ -116,7 +134,7 @@ task answer {
   await sleep(thinking_time())
   strength = @seats.rival.strength else panic("the page never moves for a friend")
   var rng = random.new(Random.below(Int.max_value()))
-  advance(opponent.choose(@game, strength, edit rng))
+  advance(opponent.choose(@game, strength, edit rng, earlier: earlier_replies()))
 }
 
 // The opponent hears a record out before it picks the next one.
