@@ -65,7 +65,7 @@ view Page() {
         if play.history.moves.is_empty() {
           <section class="panel"><Primer/></section>
         } else if not what_if.is_open {
-          <Story history={play.history} review={play.review}/>
+          <Story history={play.history} review={play.review} last_time={play.last_time}/>
         }
       </aside>
     </main>

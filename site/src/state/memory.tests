@@ -1,10 +1,10 @@
 import test_tabs { BrowserTab, css, open_tab, wait }
 import ../music/speaker { Speaker }
-import ../steps { SilentSpeaker, beat_the_house, cut }
+import ../steps { SilentSpeaker, beat_the_house, cut, finish, open_with_friend }
 
 with test_tabs, Speaker = SilentSpeaker {}
 
-// Every legal reply to Maybe → Payday on the second night.
+// Every legal reply to Maybe → Payday on the second night. Each of them wins.
 const eight_replies: List<Text> = [
   "no cut",
   "Monday → Maybe",
@@ -21,6 +21,13 @@ fn reply(tab: BrowserTab) -> Text {
   if arrow == "nothing" { "no cut" } else { arrow }
 }
 
+// Only the second line may have a "Last time".
+fn expect_last_time(tab: BrowserTab, earlier: Text?) {
+  expected: List<Text> = if earlier is some(name) { ["Last time: {name}"] } else { [] }
+  expect tab.texts(css(".story li:nth-child(2) .last-time")) == expected
+  expect tab.count(css(".last-time")) == expected.size
+}
+
 // Makes the opening, which on the second night is Maybe → Payday, and waits for the reply.
 fn open_with(tab: BrowserTab, opening: Str = css("#arrow-1-3")) -> Text {
   tab.click(opening)
@@ -28,10 +35,18 @@ fn open_with(tab: BrowserTab, opening: Str = css("#arrow-1-3")) -> Text {
   reply(tab)
 }
 
-fn try_opening(tab: BrowserTab, times: Int, opening: Str = css("#arrow-1-3")) -> List<Text> {
+// The first try has to give `after` as "Last time", and each later one the reply before it.
+fn try_opening(
+  tab: BrowserTab,
+  times: Int,
+  opening: Str = css("#arrow-1-3"),
+  after: Text? = none,
+) -> List<Text> {
   var given = List<Text>()
   for _ in 0..times {
-    given.push(open_with(tab, opening: opening))
+    answer = open_with(tab, opening: opening)
+    expect_last_time(tab, if given.is_empty() { after } else { given.last() })
+    given.push(answer)
     tab.click("Start over")
   }
 
@@ -59,6 +74,7 @@ test "seven tries of an opening get its seven replies, and gold can be won on th
 }
 
 test "at every strength, a second round has every reply again, and doesn't begin with the last" {
+  set_time_limit(120s)
   tab = open_tab("/?night=2")
   tab.type("Opponent", each("Full strength", "A regular", "Tipsy"))
   given = try_opening(tab, 16)
@@ -89,7 +105,7 @@ test "a round goes on after another strength, side, night, shuffle and opening" 
   _ = try_opening(tab, 1, opening: "Cut nothing")
   go_to_night(tab, 2)
   _ = try_opening(tab, 1, opening: "Cut nothing")
-  expect (first_four + try_opening(tab, 4)).sorted() == eight_replies.sorted()
+  expect (first_four + try_opening(tab, 4, after: first_four[3])).sorted() == eight_replies.sorted()
 }
 
 test "two tabs that play at once each get a whole round" {
@@ -97,10 +113,113 @@ test "two tabs that play at once each get a whole round" {
   var ones = List<Text>(), others = List<Text>()
   for _ in 0..8 {
     cut(other, 1, 3)
-    ones += try_opening(one, 1)
+    ones += try_opening(one, 1, after: ones.last())
+    expect_last_time(other, others.last())
     others.push(reply(other))
     other.click("Start over")
   }
 
   expect ones.sorted() == eight_replies.sorted() and others.sorted() == eight_replies.sorted()
+}
+
+test "a reply that's undone counts, and one that's called off doesn't" {
+  tab = open_tab("/?night=2")
+  cut(tab, 1, 3)
+  wait(1s)
+  tab.click("Undo")
+  undone = open_with(tab)
+  expect_last_time(tab, none)
+  tab.click("Undo")
+  expect open_with(tab) != undone
+  expect_last_time(tab, undone)
+}
+
+test "Last time outlasts a plan and Forget these, and stays while the reply stands" {
+  tab = open_tab("/?night=2")
+  first = open_with(tab)
+  finish(tab)
+  for control in ["Show me why", "Back to my game", "Go back to it", "Forget these"] {
+    tab.click(control)
+  }
+
+  second = open_with(tab)
+  expect second != first
+  expect_last_time(tab, first)
+  finish(tab)
+  expect_last_time(tab, first)
+  tab.click("Undo")
+  expect reply(tab) == second and tab.is_visible("Sunny, pick a record")
+  expect_last_time(tab, first)
+}
+
+test "a cut in a note's plan isn't a reply" {
+  tab = open_tab("/")
+  tab.type("Opponent", "Tipsy")
+  pass = css(".tray button")
+  var given = List<Text>()
+  for _ in 0..3 {
+    answer = open_with(tab, opening: pass)
+    expect not given.has(answer)
+    expect_last_time(tab, given.last())
+    given.push(answer)
+    finish(tab)
+    for control in ["Start over", "Show me why", "Back to my game"] { tab.click(control) }
+  }
+}
+
+// Sunny's exits on the first night.
+const sunnys_arrows: List<Text> = ["1-0", "1-2", "2-3", "2-4", "4-2", "4-3"]
+
+fn win_by_hints(tab: BrowserTab) {
+  wait(10s)
+  while tab.is_visible("Sunny, pick a record") {
+    tab.click("Hint")
+    advised = sunnys_arrows.first_where(arrow => tab.count(css("#arrow-{arrow}.advised")) == 1)
+    tab.click(css("#arrow-{advised else panic("there is a way to win")}"))
+    wait(10s)
+  }
+}
+
+test "going back to a reply that was the deciding slip gets another, which names it" {
+  tab = open_tab("/")
+  tab.type("Opponent", "Tipsy")
+  var slip = open_with(tab, opening: "Cut nothing")
+  if slip == "Almost → No Reply" {
+    tab.click("Undo")
+    slip = open_with(tab, opening: "Cut nothing")
+  }
+
+  win_by_hints(tab)
+  tab.click("Go back to it")
+  expect tab.is_visible("Misty is choosing…")
+  expect_last_time(tab, none)
+  wait(2s)
+  expect reply(tab) != slip
+  expect_last_time(tab, slip)
+}
+
+test "neither a reload nor a second tab has a Last time" {
+  tab = open_tab("/?night=2")
+  _ = try_opening(tab, 2)
+  tab.reload()
+  _ = try_opening(tab, 1)
+  _ = try_opening(open_tab("/?night=2"), 1)
+}
+
+test "a friend's cuts don't count, and never have a Last time" {
+  tab = open_with_friend()
+  go_to_night(tab, 2)
+  var latest: Text? = none
+  for _ in 0..2 {
+    tab.type("Opponent", "A friend, on this device")
+    for _ in 0..2 {
+      tab.click("Cut Maybe → Payday")
+      tab.click("Cut Monday → Maybe")
+      expect_last_time(tab, none)
+      tab.click("Start over")
+    }
+
+    tab.type("Opponent", "Full strength")
+    latest = try_opening(tab, 1, after: latest).last()
+  }
 }

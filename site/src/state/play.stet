@@ -75,6 +75,13 @@ fn earlier_replies() -> Replies {
   if @game.is_cutting() and occasion() is some(now) { memory.replies(now) } else { Replies() }
 }
 
+// While this game's reply stands, it's the latest to its opening, and this is the one before it.
+pub live last_time: Move? = if @game.is_cutting() {
+  none
+} else {
+  occasion().map(now => memory.replies(now))?.previous
+}
+
 // Beating the page earns silver, or gold if it was at full strength and there was no hint or undo.
 pub fn award() -> Award? {
   :night(night) = @selection else return none

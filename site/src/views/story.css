@@ -16,4 +16,5 @@ li::before { content: counter(turn); color: var(--muted-foreground) }
 .deciding { background: #ff6b9426 }
 .deciding::before { color: var(--neon); font-weight: 700 }
 .leader { display: flex }
-.sealed { grid-column: 2 / -1; color: var(--muted-foreground); font-size: .75rem; font-style: italic }
+.last-time, .sealed { grid-column: 2 / -1; color: var(--muted-foreground); font-size: .75rem }
+.sealed { font-style: italic }
