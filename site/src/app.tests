@@ -16,6 +16,7 @@ test "the help opens and closes" {
   expect tab.has_text(css("dialog"), "Every record keeps a way out.")
   expect tab.has_text(css("dialog"), "Show me why")
     and tab.has_text(css("dialog"), "Cuts I’ve tried")
+  expect tab.has_text(css("dialog"), "the house varies its reply where it can")
   tab.press("escape")
   expect tab.count(css("dialog")) == 0
 }

@@ -40,6 +40,10 @@ pub view HelpDialog(on.close) {
       "marks an opening that can win, and a cross one that loses. Reading notes and plans never "
       "costs you a gold record."
     </p>
+    <p>
+      "Try an opening again, and the house varies its reply where it can, while Turn by turn "
+      "shows what it did last time."
+    </p>
     <p class="muted">
       "During a game, you can hear any record that you can’t pick by pressing it."
     </p>
