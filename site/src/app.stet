@@ -4,6 +4,7 @@ import ./music/speaker { Speaker, WebSpeaker }
 import ./rules/history { History }
 import ./state/awards
 import ./state/keys
+import ./state/memory
 import ./state/play
 import ./state/sound
 import ./state/tried
@@ -46,6 +47,17 @@ claim before tried.add(attempt) {
     and play.history.moves.first() == attempt.opening
     and attempt.selection == play.selection
     and attempt.side == play.seats.side
+}
+
+// A reply is only remembered as it's made in a game against the page, and under that game's puzzle,
+// side, strength and opening.
+claim never uses memory.add except [play.advance]
+
+claim before memory.add(occasion, reply) {
+  play.history.moves == [occasion.opening, reply]
+    and occasion.selection == play.selection
+    and occasion.side == play.seats.side
+    and play.seats.rival.strength == occasion.strength
 }
 
 view Page() {

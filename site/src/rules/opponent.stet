@@ -96,6 +96,10 @@ fn best_moves(game: Game, strength: Strength, earlier: Replies) -> List<Move> {
 
 // How many of the next moves would hand the game to the underdog. Ending it counts as worst of all.
 fn traps(game: Game, underdog: Patron) -> Int {
+  claim if not game.is_over() {
+    result == game.moves().count(move => can_force_win(game.after(move), underdog))
+  }
+
   if game.is_over() { return -1 }
   game.moves().count(move => favorite(game.after(move)) == underdog)
 }

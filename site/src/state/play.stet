@@ -4,11 +4,11 @@ import ../music/score { Bar }
 import ../puzzles/selection { Selection }
 import ../puzzles/shuffle { is_subtle_for_both, shuffle_count, skip_easy_numbers }
 import ../rules/forecast { winning_moves }
-import ../rules/game { Game, Move, cut_turns }
+import ../rules/game { Game, Move }
 import ../rules/history { History }
 import ../rules/jukebox { Patron }
 import ../rules/notes { Note, notes_on }
-import ../rules/opponent { keeps_any_win }
+import ../rules/opponent { keeps_any_win, repeats_needlessly }
 import ../rules/replies { Replies }
 import ../rules/review { Review }
 import ./address
@@ -108,12 +108,19 @@ fn advance(move: Move) {
     keeps_any_win(@game, move)
   }
 
+  // However a reply is made for the opponent, it's no needless repeat of those that are remembered.
+  proved require if @game.is_cutting()
+      and @game.mover() != @seats.side
+      and occasion() is some(now) {
+    not repeats_needlessly(@game, now.strength, memory.replies(now), move)
+  }
+
   if not @history.play(move) { return }
   @is_hinting = false
 
   // A bare address is left alone until the game begins, so that it can be bookmarked.
   if @history.moves.size == 1 { address.show(@selection, @seats.side) }
-  if @history.moves.size == cut_turns and occasion() is some(now) { memory.add(now, move) }
+  if @history.moves is [_, reply] and occasion() is some(now) { memory.add(now, reply) }
   if award() is some(won) { awards.hang(won) }
   if @game.is_over() and @seats.rival != :friend {
     tried.add(tried.Attempt {
