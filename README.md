@@ -77,7 +77,9 @@ These are proved for every jukebox and every game, in site/src/rules.
 - Each patron has one turn to cut, before anything plays. They may pass, or cut any arrow that isn't its record's last exit. A cut removes only its own arrow, and no move changes a mood or a label.
 - Play may follow any arrow that's left from the latest record, and no other, and the label decides who picks. Nobody is ever stuck, and the game ends at the first record that comes up again.
 - Only the records inside the final loop count. Sunny wins exactly when their total is more than zero.
-- The opponent makes only legal moves. At full strength, it chooses a winning arrow whenever its position has one, and likewise a winning cut. If it has none, it plays on where it can, and leaves its rival the most ways to slip on the very next turn.
+- The opponent makes only legal moves. At full strength, it chooses a winning arrow whenever its position has one, and likewise a winning cut. If it has none, it plays on where it can, and leaves its rival the most ways to slip on the very next turn. Its cut is only compared with those that it hasn't yet given in this round.
+- Given its earlier replies to an opening, the opponent repeats one from this round only if it has no new one, and the latest only if it has no other. At full strength, one that would let a win go doesn't count as another.
+- Adding a reply puts it in the round, or begins another round if it's already there. The one that was latest is kept as the one before it.
 - The winner had a forced win at every point after the choice that's named as deciding, and no earlier choice is like that. If it's called a slip, then the loser made it, and the moves that are found in its place are exactly those that would have forced a win.
 - After the turn that's found to seal the ending, no line of play could change the winner, and no earlier turn is like that.
 - Going back to a turn keeps the earlier turns, and restores the position just as it was. The turn that's found for an undo is the latest on which the given patrons had a choice.
@@ -89,6 +91,8 @@ These are proved for every jukebox and every game, in site/src/rules.
 These are proved about the page's state, in app.stet and state/play.stet. They rest on Stet's experimental model of a page.
 
 - Every move that the page makes for the full-strength opponent keeps a win if it has one. That it does move is only tested.
+- No reply that the page makes is a needless repeat of those that it remembers.
+- A reply is remembered only when it's the second turn of a game against the page, and under that game's puzzle, side, strength and opening. That each is remembered just once, that it's found again until a reload, and that "Last time" shows the one before it, are only tested.
 - Nothing is sent to the speaker while the sound is off.
 - An award is given only when your side has beaten the page, only for the night that you won, and a gold one only at full strength. That a win does earn one, that earlier ones are kept, and that a hint or an undo makes it silver, are only tested.
 - An opening is saved only when a game against the page has finished with it, and under that game's puzzle and side. That it is saved, that it's found again for just that puzzle and side, and what Forget these clears, are only tested.
@@ -106,7 +110,7 @@ These are only tested.
 - The page draws and words the rules' answers correctly, and its buttons pass them the right move or turn. One game of each night, from each side, is compared with a plain model of the rules, along with its labels, its phrases, the first bar of its medley and its plan.
 - The ten nights can be won from either side, and not by passing.
 - Every record of a puzzle can be reached, and arrows join only neighbors. Four shuffles are written out, to catch a change in what an address deals.
-- The weaker opponents do slip, and the tipsy one more often.
+- The weaker opponents do slip, and the tipsy one more often. Over a whole round they give the same replies, so there only the order differs.
 - The notes of the phrases and medleys, and when they start and stop. The opponent hears each record out before it picks.
 - The sound itself. test/sound.mjs records the built page in Chromium, on a simulated clock. All 19 phrases, the snip and one medley of each kind can be heard and don't clip. It also checks the tunes of a few bars, and that a medley keeps time and falls silent when it's paused. Nothing judges the balance of the mix.
 - Choosing an ending, its medley, closing a plan, and the notes' marks. test/plans.mjs steps through a plan of 92 endings on the built page. No opening of any night or shuffle led to more, in a search of them all.
@@ -116,10 +120,10 @@ These are only tested.
 
 | In site/src | What it has |
 |-|-|
-| rules/ | The jukebox, the game, perfect play, the opponent, the review of a finished game, plans and notes |
+| rules/ | The jukebox, the game, perfect play, the opponent and its rounds of replies, the review of a finished game, plans and notes |
 | puzzles/ | The ten nights, and the shuffle |
 | music/ | The songs, their arrangements and the synthesizer |
-| state/ | The game in hand, the plan that's open, the medley and what's saved |
+| state/ | The game in hand, the plan that's open, the medley, the replies given in this tab and what's saved |
 | views/ | The drawing and the panels, each with its styles |
 
 It uses Stet's look, icons, dialog, toasts, tooltips and shortcuts. It leaves out extra/undo, which hides its earlier steps, because the review has to read them all. It leaves out extra/data_table, because the turns, the endings and the notes are lists that only make sense in one order. The endings are radio buttons. They aren't in extra/tree_view, because they're ordered by total and not by branch, or in widgets/tabs, because the board that they change isn't a panel of theirs.
