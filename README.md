@@ -77,26 +77,31 @@ These are proved for every jukebox and every game, in site/src/rules.
 - Each patron has one turn to cut, before anything plays. They may pass, or cut any arrow that isn't its record's last exit. A cut removes only its own arrow, and no move changes a mood or a label.
 - Play may follow any arrow that's left from the latest record, and no other, and the label decides who picks. Nobody is ever stuck, and the game ends at the first record that comes up again.
 - Only the records inside the final loop count. Sunny wins exactly when their total is more than zero.
-- The opponent makes only legal moves. At full strength, it chooses a winning arrow whenever its position has one, and likewise a winning cut. If it has none, it plays on where it can, and leaves its rival the most ways to slip on the very next turn. Its cut is only compared with those that it hasn't yet given in this round.
-- Given its earlier replies to an opening, the opponent repeats one from this round only if it has no new one, and the latest only if it has no other. At full strength, one that would let a win go doesn't count as another.
-- Adding a reply puts it in the round, or begins another round if it's already there. The one that was latest is kept as the one before it.
-- The winner had a forced win at every point after the choice that's named as deciding, and no earlier choice is like that. If it's called a slip, then the loser made it, and the moves that are found in its place are exactly those that would have forced a win.
-- After the turn that's found to seal the ending, no line of play could change the winner, and no earlier turn is like that.
-- Going back to a turn keeps the earlier turns, and restores the position just as it was. The turn that's found for an undo is the latest on which the given patrons had a choice.
+- The opponent makes only legal moves. At full strength, it chooses a winning arrow whenever its position has one, and likewise a winning cut.
+- When full strength has no win, it plays on where it can, and leaves you the most ways to slip on the very next turn. For a reply, that means the most of any that's still new to the round.
+- The opponent repeats a reply within a round only if it has no new one, and twice running only if it has no other. Full strength doesn't count replies that would let a win go. A repeat begins another round.
+- After the deciding choice, the winner could force a win at every point, and no earlier choice is like that. If it's called a slip, then the loser made it, and the moves that would have won are all found, and no others.
+- After the turn that settled the game, not even a slip could change the winner, and no earlier turn is like that.
+- Going back to a turn keeps the earlier turns, and restores the position just as it was. Undo goes back to the latest turn on which you had a choice.
 - A plan has one move wherever the winner chooses, and every legal move wherever the loser does. Its list of endings leaves out no choice of the loser's, and each is a legal game that the winner wins.
-- No winning plan from the same position has fewer endings, or as many and fewer turns. The endings are listed best for the loser first, and then shortest first. The plan that's found for a finished game is its winner's. That it starts at the right turn is only tested.
-- Given a jukebox and the openings that were tried on it, each legal one gets just one note, and no other opening gets any. A note says "can win" exactly when the opener could still force a win.
-- Turning a jukebox over for Misty reverses every mood and label, and keeps every arrow.
+- No winning plan from the same position has fewer endings, or as many and fewer turns. The endings are listed best for the loser first, and then shortest first.
+- A finished game's plan is its winner's. That it starts at the right turn is only tested.
+- Each opening that's saved as tried gets just one note, if it's legal, and no other opening gets any. A note says "can win" exactly when you could still force a win.
+- Turning a jukebox over reverses every mood and label, and keeps every arrow. That Misty is the one who gets it turned over is only tested.
 
-These are proved about the page's state, in app.stet and state/play.stet. They rest on Stet's experimental model of a page.
+These are proved about the page as it runs, in app.stet and state/play.stet. They rest on Stet's experimental model of a page.
 
 - Every move that the page makes for the full-strength opponent keeps a win if it has one. That it does move is only tested.
-- No reply that the page makes is a needless repeat of those that it remembers.
-- A reply is remembered only when it's the second turn of a game against the page, and under that game's puzzle, side, strength and opening. That each is remembered just once, that it's found again until a reload, and that "Last time" shows the one before it, are only tested.
-- Nothing is sent to the speaker while the sound is off.
-- An award is given only when your side has beaten the page, only for the night that you won, and a gold one only at full strength. That a win does earn one, that earlier ones are kept, and that a hint or an undo makes it silver, are only tested.
-- An opening is saved only when a game against the page has finished with it, and under that game's puzzle and side. That it is saved, that it's found again for just that puzzle and side, and what Forget these clears, are only tested.
+- No reply is a needless repeat of those that the page remembers, and only the second turn of a game against the page is remembered as a reply. What "Last time" shows is only tested.
+- No new sound starts while the sound is off. That turning it off stops what's already playing is only tested.
+- An award is given only when your side has beaten the page on one of the nights, and a gold one only at full strength. That a win does earn one, and that a hint or an undo makes it silver, are only tested.
+- An opening is noted only when a game against the page has finished with it.
 - Only a move can add an award or a note. That looking at a plan makes no move, and leaves your game and your notes alone, is only tested.
+
+Those proofs leave two gaps, which only tests cover.
+
+- **Which game it was.** They go by the puzzle, side and opponent that are selected when a move is made. It isn't proved that the board holds that puzzle, or that changing any of them restarts the game.
+- **What's kept.** They say when an award, a note or a reply may be added, and stop there. It isn't proved that each is then kept as it was given, and found again for just its own puzzle and side, and a reply for its own strength and opening. Nor is it proved that a reply is remembered just once, or what Forget these clears.
 
 A shuffle is checked each time that it's dealt, and dealing goes on until one passes. It's proved that those checks ensure the following.
 
@@ -107,7 +112,7 @@ No proof rules out a panic, or says that dealing ends. slow/every_shuffle.stet d
 
 These are only tested.
 
-- The page draws and words the rules' answers correctly, and its buttons pass them the right move or turn. One game of each night, from each side, is compared with a plain model of the rules, along with its labels, its phrases, the first bar of its medley and its plan.
+- The page draws and words the rules' answers correctly, and its buttons pass them the right move, turn or player. One game of each night, from each side, is compared with a plain model of the rules, along with its labels, its phrases, the first bar of its medley and its plan.
 - The ten nights can be won from either side, and not by passing.
 - Every record of a puzzle can be reached, and arrows join only neighbors. Four shuffles are written out, to catch a change in what an address deals.
 - The weaker opponents do slip, and the tipsy one more often. Over a whole round they give the same replies, so there only the order differs.
