@@ -19,7 +19,7 @@ All of it was on the built page, in Chromium.
 1. **Start over can't be pressed after a hint for the first cut, so the win is silver.**
    - **Input:** in a fresh browser, on night 1 as Sunny at full strength, press Hint and then the Start over button. Cut Cold Coffee → Almost, and win with no more help.
    - **Right answer:** a new game, and a gold record. README.md says, "You can read the winning cut, start over and win gold with it."
-   - **What it did:** the button is disabled, the hint still counts, and the win says "A silver record!" Picking night 1 again doesn't help. The R key does start over at that point, and the same win is then gold. With a mouse or on a phone, you have to make a throwaway cut first.
+   - **What it did:** the button is disabled, the hint still counts, and the win says "A silver record!" Picking night 1 again doesn't help. The R key does start over at that point, and the same win is then gold. With a mouse or on a phone, you need a way round it, such as a throwaway cut or a reload.
    - The button is also disabled after Go back to it returns to turn 1. The board looks like a new game there, but a win is silver.
 
 ### For the owner to decide
