@@ -1,4 +1,5 @@
-import test_tabs { css, open_tab }
+import random
+import test_tabs { css, open_tab, wait }
 import ../music/speaker { Speaker }
 import ../steps { SilentSpeaker, beat_the_house, lose_by_passing }
 
@@ -28,6 +29,45 @@ test "after going back to the first turn, you can start over and win gold" {
   tab.click(way_back)
   expect tab.is_visible("Sunny, cut one arrow")
   tab.click("Start over")
+  beat_the_house(tab)
+  expect tab.is_visible("A gold record!")
+}
+
+table Control | selector: Str              | words: Str {
+  tray        | ".tray > :last-child"      | ""
+  hint        | ".controls button"         | "Hint"
+  undo        | ".controls button"         | "Undo"
+  start_over  | ".controls button"         | "Start over"
+  go_back     | ".verdict button"          | "Go back to it"
+  ask         | ".verdict button"          | "What would have won?"
+  why         | "button"                   | "Show me why"
+  own_seat    | ".seat[aria-pressed=true]" | ""
+}
+
+fn Control.target(self) -> Text { css("{@selector}:enabled", showing: @words) }
+
+// The tray's last button makes a move while there's one to make, and then begins another game.
+test "whatever was pressed, Start over works after any move or help, and gold can then be won" {
+  var rng = random.new(each(1..=8))
+  tab = open_tab("/?night=1")
+  var has_begun = false
+  for _ in 0..30 {
+    offered = Control.all.filter(control => tab.count(control.target()) == 1)
+    control = offered[rng.below(offered.size)]
+    was_over = tab.count(css(".verdict")) == 1
+    tab.click(control.target())
+    match control {
+      :start_over => has_begun = false
+      :tray => has_begun = not was_over
+      :hint | :undo | :go_back | :ask => has_begun = true
+      :why | :own_seat => {}
+    }
+
+    if rng.below(4) > 0 { wait(5s) }
+    expect tab.is_enabled("Start over") == has_begun
+  }
+
+  if has_begun { tab.click("Start over") } else { tab.press("escape") }
   beat_the_house(tab)
   expect tab.is_visible("A gold record!")
 }
