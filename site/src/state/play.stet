@@ -40,6 +40,9 @@ live people: List<Patron> = if @seats.rival == :friend { Patron.all } else { [@s
 pub live is_persons_turn = not @game.is_over() and @people.has(@game.mover())
 pub live can_undo = @history.last_choice_by(@people) is not none
 
+// A board with no move on it isn't a new game if help counts against it.
+pub live can_start_over = not @history.moves.is_empty() or @had_help
+
 pub live review = Review.of(@history)
 
 // It's none until it's asked for, and empty if no move wins.

@@ -10,7 +10,7 @@ pub view Controls() {
     <button disabled={not play.can_undo} on.click={play.undo()}>
       <Icon name={icons.undo_2}/>"Undo"
     </button>
-    <button disabled={play.history.moves.is_empty()} on.click={play.start_over()}>
+    <button disabled={not play.can_start_over} on.click={play.start_over()}>
       <Icon name={icons.rotate_ccw}/>"Start over"
     </button>
   </div>
