@@ -7,10 +7,10 @@ import { contrast, pixelRatio, takePicture } from "./support/picture.mjs"
 import { stepsFor, withFriend } from "./support/steps.mjs"
 
 const chromium = await openChromium(process.env.SITE, withFriend)
-const { onEach, click, play } = stepsFor(chromium)
+const { onEach, boxes, click, play } = stepsFor(chromium)
 after(() => chromium.close())
 
-const desktop = { width: 1100, height: 900, deviceScaleFactor: pixelRatio, mobile: false }
+const desktop = { width: 1100, height: 1100, deviceScaleFactor: pixelRatio, mobile: false }
 await chromium.send("Emulation.setDeviceMetricsOverride", desktop)
 
 const useTheme = scheme => chromium.send("Emulation.setEmulatedMedia", {
@@ -103,6 +103,44 @@ for (const scheme of ["light", "dark"]) {
     for (const side of ["sunny", "misty"]) {
       await click(`.seat.${side}`)
       await assertReadable(".seat")
+    }
+  })
+}
+
+// Each opening is a pass, which is a slip, so the verdict has advice too.
+const games = [
+  { night: 1, side: "sunny", reply: "#arrow-1-2", picks: ["#record-1", "#record-0"] },
+  { night: 1, side: "misty", reply: "#arrow-1-2", picks: ["#record-1", "#record-0"] },
+  { night: 10, side: "sunny", reply: "#arrow-0-1", picks: ["#record-2", "#record-0"] },
+]
+
+const pass = ".tray button"
+const hint = ".controls button:first-child"
+const whatWouldHaveWon = ".verdict button:last-child"
+
+for (const scheme of ["light", "dark"]) {
+  for (const { night, side, reply, picks } of games) {
+    test(`in a ${scheme} theme, all of night ${night} can be seen and read as ${side}`, async () => {
+      await useTheme(scheme)
+      await play(`/?night=${night}&side=${side}`, [], [])
+      const stages = [[], [hint], [pass, reply], [hint], [...picks, whatWouldHaveWon], ["#why"]]
+      for (const presses of stages) {
+        for (const target of presses) await click(target)
+        await assertArrowsStandOut()
+        await assertReadable("body")
+      }
+    })
+  }
+
+  test(`in a ${scheme} theme, a chosen button can be read, even under the pointer`, async () => {
+    await useTheme(scheme)
+    await play("/?night=1", [], [])
+    for (const button of [".seat", ".night"]) {
+      if (button === ".night") await click("[aria-label='Set list']")
+      await assertReadable(button)
+      const [{ x, y }] = await boxes(`${button}[aria-pressed=true]`)
+      await chromium.send("Input.dispatchMouseEvent", { type: "mouseMoved", x: x + 6, y: y + 6 })
+      await assertReadable(button)
     }
   })
 }
