@@ -12,3 +12,8 @@
 @media (max-width: 640px) {
   .board { height: auto; max-height: max(26rem, 100dvh - 12rem); padding-inline: 0 }
 }
+
+/* A high-contrast theme takes away the dark glass but keeps the drawing's colors, which need it. */
+@media (forced-colors: active) {
+  .board { forced-color-adjust: none; background: black }
+}

@@ -33,3 +33,9 @@
 
 label { display: flex; gap: .75rem; align-items: center }
 select { flex: 1; min-width: 0 }
+
+/* In high contrast, the look fills a pressed button with Highlight, and lets our colors through. */
+@media (forced-colors: active) {
+  .seat[aria-pressed=true] { background: Highlight }
+  .seat strong { color: inherit }
+}

@@ -14,3 +14,9 @@
 .night:hover { background: var(--hairline) }
 .night[aria-pressed=true] { border-color: var(--neon) }
 .night small { display: block; color: var(--muted-foreground) }
+
+/* In high contrast, the look fills a pressed button with Highlight, and lets our colors through. */
+@media (forced-colors: active) {
+  .night[aria-pressed=true] { background: Highlight }
+  .night small { color: inherit }
+}

@@ -22,3 +22,8 @@
   .cuttable:hover .scissors { opacity: 1 }
   :is(.cuttable, .choice):hover .reach { fill: #ffffff14 }
 }
+
+@media (forced-colors: active) {
+  .left_out { color: #7a6889 }
+  .cut { color: #e0456b }
+}
