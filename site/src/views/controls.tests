@@ -1,5 +1,5 @@
 import random
-import test_tabs { css, open_tab, wait }
+import test_tabs { BrowserTab, css, open_blank_tab, open_tab, wait }
 import ../music/speaker { Speaker }
 import ../steps { SilentSpeaker, beat_the_house, lose_by_passing }
 
@@ -70,4 +70,31 @@ test "whatever was pressed, Start over works after any move or help, and gold ca
   if has_begun { tab.click("Start over") } else { tab.press("escape") }
   beat_the_house(tab)
   expect tab.is_visible("A gold record!")
+}
+
+fn open_on_a_phone(address: Str, width: Int, height: Int) -> BrowserTab {
+  tab = open_blank_tab()
+  tab.add_touch_screen()
+  tab.resize(width, height)
+  tab.visit(address)
+  tab
+}
+
+test "on a phone, a hint's words are on the screen after scrolling down to its button" {
+  set_time_limit(120s)
+  (width, height) = each((390, 844), (390, 664), (320, 568), (844, 390))
+  (night, advice) = each(
+    (10, "To win, cut Maybe → Empty Chair."),
+    (1, "Nothing wins from here unless Misty slips."),
+  )
+  tab = open_on_a_phone("/?night={night}", width, height)
+  if night == 1 {
+    tab.tap("Cut nothing")
+    wait(10s)
+  }
+
+  tab.scroll_by(css("html"), 0.0, 2000.0)
+  tab.tap("Hint")
+  words = tab.bounding_box(css(".detail", text: advice))
+  expect 0.0 <= words.y <= F64(height) - words.height
 }
