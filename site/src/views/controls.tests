@@ -1,5 +1,5 @@
 import random
-import test_tabs { BrowserTab, css, open_blank_tab, open_tab, wait }
+import test_tabs { BoundingBox, BrowserTab, css, open_blank_tab, open_tab, wait }
 import ../music/speaker { Speaker }
 import ../steps { SilentSpeaker, beat_the_house, lose_by_passing }
 
@@ -97,4 +97,33 @@ test "on a phone, a hint's words are on the screen after scrolling down to its b
   tab.tap("Hint")
   words = tab.bounding_box(css(".detail", text: advice))
   expect 0.0 <= words.y <= F64(height) - words.height
+}
+
+// How many pixels of a box's height are inside the window.
+fn height_in_view(box: BoundingBox, height: Int) -> F64 {
+  min(box.y + box.height, F64(height)) - max(box.y, 0.0)
+}
+
+fn is_in_view(box: BoundingBox, height: Int) -> Bool { 0.0 <= box.y <= F64(height) - box.height }
+
+test "from anywhere on the page, a hint shows its words and the board, and scrolls only if it must" {
+  set_time_limit(120s)
+  (width, height) = each((390, 844), (390, 664), (320, 568), (844, 390), (820, 1180), (1280, 800))
+  tab = open_on_a_phone("/?night={each(1, 10)}", width, height)
+  for distance in [0.0, 60.0, 130.0, 250.0, 400.0, 2000.0] {
+    tab.press("r")
+    tab.scroll_by(css("html"), 0.0, -2000.0)
+    tab.scroll_by(css("html"), 0.0, distance)
+    top = tab.bounding_box(css("h1")).y
+    was_in_view = tab.bounding_boxes(css(".detail, .board")).all(box => is_in_view(box, height))
+    if is_in_view(tab.bounding_box("Hint"), height) { tab.tap("Hint") } else { tab.press("h") }
+
+    (words, board) = (tab.bounding_box(css(".detail")), tab.bounding_box(css(".board")))
+    expect tab.has_text(css(".detail"), "To win, cut") and is_in_view(words, height)
+
+    // A page scrolls by whole pixels.
+    room = F64(height) - (board.y - words.y)
+    expect height_in_view(board, height) >= min(board.height, room) - 2.0
+    if was_in_view { expect tab.bounding_box(css("h1")).y == top }
+  }
 }
