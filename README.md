@@ -28,6 +28,7 @@ Tab and Enter reach the arrows and records. H gives a hint, U undoes, R starts o
 - **An address names the puzzle and the side,** once a game has begun, so it gives everyone the same jukebox. One with no side opens from the side that you last chose, and a bare one opens the first night that you haven't won.
 - **Picking the night that you're playing** keeps its game, unless that's over.
 - **A hint counts only against the game that it's given in.** You can read the winning cut, start over and win gold with it.
+- **A hint brings all of its words onto the screen,** with as much of the board as fits. If both were in view already, nothing moves. A double tap on Hint makes no move.
 - **Start over works once a game has had any move, hint or undo,** and gives a new game with no help counted. So whenever help counts against your game, you can start over and still win gold.
 - **An unfinished game isn't kept.** A reload starts it again, on the same jukebox. Start over, Shuffle and a change of night or seats also end it without asking.
 - **Advice names at most two winning moves,** and lights the arrows of them all.

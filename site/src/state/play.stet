@@ -165,6 +165,12 @@ pub fn show_hint() {
   what_if.close()
   @is_hinting = true
   @had_help = true
+
+  // A finished game's advice is in its verdict. Any other is over the board, and comes before it
+  // where both can't be seen at once.
+  if @game.is_over() { return }
+  Window.scroll_into_view("board")
+  Window.scroll_into_view("detail")
 }
 
 pub fn undo() {

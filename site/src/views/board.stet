@@ -19,6 +19,7 @@ pub view Board() {
   live layout = Layout.of(play.puzzle.rack, @is_upright)
 
   <svg
+    id="board"
     class="board"
     viewBox="0 0 {@layout.width} {@layout.height}"
     role="group"

@@ -50,6 +50,9 @@
 .marquee p { margin: 0; color: var(--muted-foreground) }
 .marquee .billing { font-size: .7rem; letter-spacing: .14em; text-transform: uppercase }
 
+/* A page scrolls to the nearest whole pixel, which could otherwise leave a hint's top edge out. */
+.detail { scroll-margin-top: .5px }
+
 h2 {
   margin: 0;
   color: var(--glow);

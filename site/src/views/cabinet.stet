@@ -22,7 +22,7 @@ pub view Cabinet() {
         <p class="billing">{play.selection.title()}</p>
         <div role="status">
           <h2>{headline(play.shown_game)}</h2>
-          <p class="detail">{detail(play.shown_game)}</p>
+          <p id="detail" class="detail">{detail(play.shown_game)}</p>
         </div>
       </div>
       <Board/>
