@@ -2,63 +2,14 @@
 // Plays the built page in Chromium, and measures the samples that would reach the speakers. A page
 // test can't do that, so this is a script, which `stet test --scripts` runs.
 import assert from "node:assert/strict"
-import { readFile } from "node:fs/promises"
-import { after, test } from "node:test"
-import { openChromium } from "./support/chromium.mjs"
-import { Recording, sampleRate } from "./support/recording.mjs"
-
-const audible = 0.02
-const silent = 0.001
+import { test } from "node:test"
+import {
+  _, assertAudible, assertPlays, assertSilent, audible, bass, cut, melody, pressButton, pressRecord,
+  record, tape, wait,
+} from "./support/studio.mjs"
 
 // The page starts each sound this many seconds after it's asked for.
 const lead = 0.08
-
-const preamble = await readFile(new URL("support/tape.js", import.meta.url), "utf8")
-const chromium = await openChromium(process.env.SITE, preamble)
-after(() => chromium.close())
-
-const tape = (step, ...values) => chromium.evaluate(`tape.${step}(...${JSON.stringify(values)})`)
-const wait = seconds => tape("wait", seconds)
-const cut = (from, to) => tape("click", `#arrow-${from}-${to}`)
-const pressRecord = title => tape("click", ".disc", title)
-const pressButton = label => tape("click", "button", label)
-
-// Records a night with a friend, from its first sound. Whatever the steps are, it mustn't clip.
-async function record(night, seconds, steps) {
-  await chromium.visit(`/?night=${night}`)
-  await tape("load", { seconds, sampleRate })
-  await steps()
-  const sound = new Recording(await tape("render"))
-  assert.ok(sound.peak() < 1, `it clips, with a peak of ${sound.peak()}`)
-  return sound
-}
-
-// Every fifth of a second has to be heard.
-function assertAudible(sound, from, to) {
-  for (let at = from; at + 0.2 <= to; at += 0.1) {
-    const level = sound.level(at, at + 0.2)
-    assert.ok(level > audible, `the level is only ${level} at ${at.toFixed(1)} s`)
-  }
-}
-
-function assertSilent(sound, from, to) {
-  const level = sound.level(from, to)
-  assert.ok(level < silent, `the level is still ${level} after ${from} s`)
-}
-
-// A line has a MIDI pitch for each half beat on which a note starts, and `_` for the others.
-const _ = null
-const melody = [69, 88]
-const bass = [43, 58]
-
-function assertPlays(sound, { start, tempo }, range, line) {
-  const halfBeat = 30 / tempo
-  const heard = line.map((pitch, at) => {
-    return pitch && sound.pitch(start + (at + 0.3) * halfBeat, start + (at + 1) * halfBeat, range)
-  })
-
-  assert.deepEqual(heard, line)
-}
 
 // These are all 19 songs, each under a night that has it.
 const songs = {
