@@ -37,6 +37,18 @@ globalThis.tape = (() => {
     }
   }
 
+  // When each source was made, and when it starts and stops.
+  const sources = new Map()
+  for (const method of ["start", "stop"]) {
+    for (const { prototype } of [OscillatorNode, AudioBufferSourceNode]) {
+      const real = prototype[method]
+      prototype[method] = function (when) {
+        sources.set(this, { made: tapeMs / 1000, ...sources.get(this), [method]: when })
+        real.call(this, when)
+      }
+    }
+  }
+
   function moveClocksTo(ms) {
     if (state === "running") tapeMs += ms - pageMs
     pageMs = ms
@@ -60,6 +72,14 @@ globalThis.tape = (() => {
       opponent.value = "friend"
       opponent.dispatchEvent(new Event("change", { bubbles: true }))
       await settle()
+    },
+
+    settle,
+    now: () => tapeMs / 1000,
+    sources: () => [...sources.values()],
+
+    async focus(selector) {
+      (await find(selector)).focus()
     },
 
     async click(selector, text) {

@@ -1,0 +1,72 @@
+#!/usr/bin/env node
+// Breaks off the built page's sound again and again, and listens to the medley that follows.
+import assert from "node:assert/strict"
+import { test } from "node:test"
+import {
+  _, assertAudible, assertPlays, chromium, cut, melody, pressButton, pressRecord, record, tape, wait,
+} from "./support/studio.mjs"
+
+// A tape never stalls, so this goes by the work that a browser would have had. A bar has up to 85
+// sources, and Chromium fell behind with 20 bars at once, or with 30 new ones a second.
+async function assertLightWork() {
+  const sources = await tape("sources")
+  for (const now of new Set(sources.map(source => source.made))) {
+    const made = sources.filter(source => source.made <= now)
+    const running = made.filter(source => source.stop > now).length
+    const recent = made.filter(source => source.made > now - 1).length
+    assert.ok(running <= 250, `${running} sources are running at ${now.toFixed(1)} s`)
+    assert.ok(recent <= 700, `${recent} sources were made in the second up to ${now.toFixed(1)} s`)
+  }
+}
+
+// Listens to four bars of the medley that the last step began, and gives the time of its first beat.
+async function hearOut(tempo) {
+  const lastStep = await tape("now")
+  await wait(1 + 4 * 240 / tempo)
+  await assertLightWork()
+  const played = (await tape("sources")).filter(it => it.made >= lastStep && it.start < it.stop)
+  const bars = [...Map.groupBy(played, source => source.made).values()]
+  const starts = bars.map(bar => Math.min(...bar.map(source => source.start)))
+  assert.ok(starts[0] < lastStep + 1, `the medley began ${starts[0] - lastStep} s late`)
+  const beats = starts.map(start => Math.round((start - starts[0]) * tempo / 60 * 1000) / 1000)
+  assert.deepEqual(beats, [0, 4, 8, 12, 16])
+  return starts[0]
+}
+
+async function pressKey(key, windowsVirtualKeyCode, autoRepeat = false) {
+  const press = { type: "keyDown", key, code: key, windowsVirtualKeyCode, autoRepeat }
+  await chromium.send("Input.dispatchKeyEvent", press)
+  await tape("settle")
+}
+
+// Both loops have two songs, and begin with Empty Chair. The fourth bar is back on the first chord.
+for (const [name, closes, secondTune] of [
+  ["the chosen ending's", false, [69, 69, 72, 76, _, 77, 76, _]],
+  ["on Escape, the game's", true, [69, _, 72, _, _, 74, 76, _]],
+]) {
+  test(`after Down is held in a plan, ${name} medley plays in time`, async () => {
+    let start
+    const sound = await record(10, 20, async () => {
+      await pressButton("Cut nothing")
+      await cut(2, 0)
+      for (const title of ["Empty Chair", "Maybe", "Empty Chair"]) {
+        await wait(1)
+        await pressRecord(title)
+      }
+
+      await pressButton("Show me why")
+      await tape("focus", ".ending input")
+      for (let step = 0; step < 90; step++) {
+        await wait(1 / 30)
+        await pressKey("ArrowDown", 40, step > 0)
+      }
+
+      if (closes) await pressKey("Escape", 27)
+      start = await hearOut(80)
+    })
+
+    assertAudible(sound, start, start + 12)
+    assertPlays(sound, { start, tempo: 80 }, melody, [76, _, _, 72, 71, _, 69, _])
+    assertPlays(sound, { start: start + 9, tempo: 80 }, melody, secondTune)
+  })
+}
