@@ -2,6 +2,7 @@
 // Breaks off the built page's sound again and again, and listens to the medley that follows.
 import assert from "node:assert/strict"
 import { test } from "node:test"
+import { sampleRate } from "./support/recording.mjs"
 import {
   _, assertAudible, assertPlays, chromium, cut, melody, pressButton, pressRecord, record, tape, wait,
 } from "./support/studio.mjs"
@@ -69,4 +70,41 @@ for (const [name, closes, secondTune] of [
     assertPlays(sound, { start, tempo: 80 }, melody, [76, _, _, 72, 71, _, 69, _])
     assertPlays(sound, { start: start + 9, tempo: 80 }, melody, secondTune)
   })
+}
+
+// Each of these keeps breaking off the sound, and ends in the game's medley.
+const overAndOver = (...presses) => Array(6).fill(presses).flat()
+const button = label => () => pressButton(label)
+const disc = title => () => pressRecord(title)
+const [openPlan, closePlan] = ["Show me why", "Back to my game"].map(button)
+const nextEnding = () => tape("click", "[aria-label='Next ending']")
+const lastPicks = ["Confetti", "Almost", "No Reply"].map(disc)
+const fidgets = {
+  "pausing": overAndOver(button("Pause medley"), button("Play medley")),
+  "opening the plan": overAndOver(openPlan, closePlan),
+  "undoing": overAndOver(button("Undo"), ...lastPicks),
+  "stepping": [openPlan, ...overAndOver(nextEnding, nextEnding), closePlan],
+  "hearing records": [button("Pause medley"), ...overAndOver(...lastPicks), button("Play medley")],
+}
+
+for (const [name, presses] of Object.entries(fidgets)) {
+  for (const perSecond of [6, 100]) {
+    test(`after ${name} at ${perSecond} presses a second, the medley plays in time`, async () => {
+      await chromium.visit("/?night=1")
+      await tape("load", { seconds: 1, sampleRate })
+      await cut(1, 0)
+      await wait(1)
+      for (const press of [button("Cut nothing"), disc("No Reply"), ...lastPicks]) {
+        await press()
+        await wait(1)
+      }
+
+      for (const press of presses) {
+        await wait(1 / perSecond)
+        await press()
+      }
+
+      await hearOut(150)
+    })
+  }
 }
