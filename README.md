@@ -6,7 +6,7 @@ It's written in Stet, whose pages are experimental. It has been tried only in Ch
 
     stet run --watch       # serves it on port 8080, and needs Node 22.15 or later
     stet test              # runs the tests, a few of them in Chromium
-    stet test --scripts    # also plays the built page, and measures its sound
+    stet test --scripts    # also plays the built page, and measures its sound and contrast
     stet prove             # proves the claims
     stet release           # writes the site to site/dist
 
@@ -32,6 +32,7 @@ Tab and Enter reach the arrows and records. H gives a hint, U undoes, R starts o
 - **Start over works once a game has had any move, hint or undo,** and gives a new game with no help counted. So whenever help counts against your game, you can start over and still win gold.
 - **An unfinished game isn't kept.** A reload starts it again, on the same jukebox. Start over, Shuffle and a change of night or seats also end it without asking.
 - **Advice names at most two winning moves,** and lights the arrows of them all.
+- **However you got to a medley, it plays in time,** within a second of your last step. A sound that's asked for within 0.15 seconds of the one before waits that long, so a key that's held in a plan runs down the list in silence.
 - **In a high-contrast theme, light or dark, the board is black** and keeps its own colors. Every arrow has a contrast of at least 3 to 1 with it, and the words on the sides' buttons have 4.5 to 1.
 - **A shuffle that's too easy for Misty isn't dealt afresh.** That's about one in twenty. The Shuffle button passes over it, but its address still opens.
 
@@ -121,9 +122,10 @@ These are only tested.
 - The weaker opponents do slip, and the tipsy one more often. Over a whole round they give the same replies, so there only the order differs.
 - The notes of the phrases and medleys, and when they start and stop. The opponent hears each record out before it picks.
 - The sound itself. test/sound.mjs records the built page in Chromium, on a simulated clock. All 19 phrases, the snip and one medley of each kind can be heard and don't clip. It also checks the tunes of a few bars, and that a medley keeps time and falls silent when it's paused. Nothing judges the balance of the mix.
+- That a medley plays in time after a flurry of presses. test/hurry.mjs checks its beat on the simulated clock, and how much work the browser was given. slow/held_key.mjs times it on the real clock. That takes minutes and a quiet machine, so it isn't among the tests, and should be run after any change to the sound.
 - Choosing an ending, its medley, closing a plan, and the notes' marks. test/plans.mjs steps through a plan of 92 endings on the built page. No opening of any night or shuffle led to more, in a search of them all.
 - High contrast. test/contrast.mjs measures the arrows and words in pictures of nights 1 and 10, in Chromium's emulated light and dark themes.
-- Hints, undo, addresses, the keyboard and the phone's layout. A key that's held acts once.
+- Hints, undo, addresses, the keyboard and the phone's layout. A key that's held acts once, apart from the arrow keys in a plan's list.
 
 ## The code
 

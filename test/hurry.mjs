@@ -4,7 +4,8 @@ import assert from "node:assert/strict"
 import { test } from "node:test"
 import { sampleRate } from "./support/recording.mjs"
 import {
-  _, assertAudible, assertPlays, chromium, cut, melody, pressButton, pressRecord, record, tape, wait,
+  _, assertAudible, assertPlays, assertSilent, chromium, cut, melody, pressButton, pressRecord,
+  record, tape, wait,
 } from "./support/studio.mjs"
 
 // A tape never stalls, so this goes by the work that a browser would have had. A bar has up to 85
@@ -108,3 +109,14 @@ for (const [name, presses] of Object.entries(fidgets)) {
     })
   }
 }
+
+test("turning the sound off also calls off a phrase that's waiting to start", async () => {
+  const sound = await record(1, 2, async () => {
+    await pressRecord("Confetti")
+    await pressRecord("Almost")
+    await tape("click", "[aria-label='Turn sound off']")
+    await wait(2)
+  })
+
+  assertSilent(sound, 0, 2)
+})

@@ -1,7 +1,7 @@
 // All of the page's sound goes through this port, so a test can hear what was played.
 import browser
 import ./score { Bar }
-import ./synth { Synth }
+import ./synth { Channel, Synth }
 
 pub port Speaker {
   // Plays a bar as soon as the one before it has ended.
@@ -17,22 +17,36 @@ const lead_seconds = 0.08
 // A browser can stop the audio clock. Bars are dropped then, or they'd pile up without end.
 const longest_queue_seconds = 1.0
 
-data Rig { context: AudioContext, synth: Synth, channel: GainNode, busy_until: F64 = 0.0 }
+// A bar is costly to set up, and a held key can ask for dozens a second. So one that comes sooner
+// than this after the last waits that long, in case it's hushed too.
+const settling_time = 150ms
+
+data Rig { context: AudioContext, synth: Synth, channel: Channel, busy_until: F64 = 0.0 }
 
 // A browser allows sound only after a click or a key press, so the rig is made for the first bar.
 var rig: Rig? = none
+var last_asked: MonotonicTime? = none
 
 pub data WebSpeaker {}
 
 pub WebSpeaker is Speaker {
-  fn queue(self, bar: Bar) {
-    if speaker.rig is none and window.supports("AudioContext") { speaker.rig = Rig() }
-    if edit speaker.rig is some(ready) { ready.queue(bar) }
-  }
+  fn queue(self, bar: Bar) { play_once_settled(bar) }
 
   fn hush(self) {
+    play_once_settled.stop()
     if edit speaker.rig is some(ready) { ready.hush() }
   }
+}
+
+action play_once_settled(bar: Bar) {
+  queue if running
+
+  now = Clock.monotonic()
+  is_hurried = @last_asked is some(then) and now - then < settling_time
+  @last_asked = now
+  if is_hurried { await sleep(settling_time) }
+  if @rig is none and window.supports("AudioContext") { @rig = Rig() }
+  if edit @rig is some(ready) { ready.queue(bar) }
 }
 
 fn Rig.new() -> Rig {
@@ -46,12 +60,13 @@ fn Rig.queue(edit self, bar: Bar) {
   now = @context.current_time
   if @busy_until > now + longest_queue_seconds { return }
   start = if @busy_until > now { @busy_until } else { now + lead_seconds }
-  for note in bar.notes { @synth.play(note, start, @channel) }
+  for note in bar.notes { @synth.play(note, start, edit @channel) }
   @busy_until = start + F64(bar.length.ms()) / 1000.0
 }
 
 fn Rig.hush(edit self) {
-  @channel.gain.set_target_at_time(0, @context.current_time, 0.04)
+  if @channel.is_unused() { return }
+  @channel.close(@context.current_time)
   @channel = @synth.open_channel()
   @busy_until = 0.0
 }

@@ -29,6 +29,7 @@ table patch_for(voice: Voice) -> Patch {
 }
 
 const release_seconds = 0.4
+const fade_seconds = 0.28
 const overtone_level = 0.3
 
 pub type Synth { context: BaseAudioContext, noise: AudioBuffer, mix: GainNode }
@@ -44,13 +45,29 @@ pub fn Synth.new(context: BaseAudioContext) -> Synth {
 }
 
 // Notes are played into a channel, so that they can all be faded out together.
-pub fn Synth.open_channel(self) -> GainNode {
-  channel = GainNode(@context)
-  chain([channel, @mix])
-  channel
+pub type Channel { volume: GainNode, bookings: List<Booking> = [] }
+
+// Whether it's heard or not, a source is work for the browser from when it's made until it stops.
+data Booking { source: AudioScheduledSourceNode, start: F64, stop: F64 }
+
+pub fn Synth.open_channel(self) -> Channel {
+  volume = GainNode(@context)
+  chain([volume, @mix])
+  Channel { volume }
 }
 
-pub fn Synth.play(self, note: Note, bar_start: F64, channel: GainNode) {
+pub fn Channel.is_unused(self) -> Bool { @bookings.is_empty() }
+
+// Notes that have begun fade out and then stop, and the rest never begin.
+pub fn Channel.close(self, now: F64) {
+  @volume.gain.set_target_at_time(0, now, fade_seconds / 7.0)
+  for booking in @bookings {
+    stop = if booking.start > now { now } else { now + fade_seconds }
+    booking.source.stop(min(stop, booking.stop))
+  }
+}
+
+pub fn Synth.play(self, note: Note, bar_start: F64, edit channel: Channel) {
   patch = patch_for(note.voice)
   start = bar_start + note.start
   end = start + max(note.length, patch.attack)
@@ -58,10 +75,16 @@ pub fn Synth.play(self, note: Note, bar_start: F64, channel: GainNode) {
 
   filter = BiquadFilterNode(@context, frequency: frequency * patch.brightness)
   if patch.source is :noise { filter.type = :bandpass }
-  chain([filter, @envelope(patch, start, end), channel])
+  chain([filter, @envelope(patch, start, end), channel.volume])
+
+  // A medley plays into one channel for as long as it's left on.
+  now = @context.current_time
+  channel.bookings.retain(booking => booking.stop > now)
   for source in @sources(patch, frequency, start, filter) {
-    source.start(start)
-    source.stop(end + release_seconds)
+    booking = Booking { source, start, stop: end + release_seconds }
+    source.start(booking.start)
+    source.stop(booking.stop)
+    channel.bookings.push(booking)
   }
 }
 
