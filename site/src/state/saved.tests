@@ -1,5 +1,7 @@
+import random
 import test_tabs { BrowserTab, css, open_tab }
 import ../music/speaker { Speaker }
+import ../rules/jukebox { Patron }
 import ../steps { SilentSpeaker }
 
 with test_tabs, Speaker = SilentSpeaker {}
@@ -39,4 +41,48 @@ test "a side that's chosen in one tab and an opponent in another are both rememb
   first.click("Play as Sunny")
   expect seats_in(first) == ("Sunny", "full")
   expect seats_in(open_tab("/")) == ("Sunny", "tipsy")
+}
+
+test "after any choices and links in two tabs, a new tab has the latest side and opponent chosen" {
+  var rng = random.new(each(1..=6))
+  tabs = [open_tab("/"), open_tab("/")]
+  var remembered = Seats {}, in_tab = [Seats {}, Seats {}]
+  for _ in 0..16 {
+    at = rng.below(tabs.size)
+    side = Patron.all[rng.below(Patron.all.size)]
+    others = Rival.all.filter(rival => rival != in_tab[at].rival)
+    match rng.below(3) {
+      0 => {
+        tabs[at].click("Play as {side.title}")
+        in_tab[at].side = side
+        remembered.side = side
+      }
+      1 => {
+        rival = others[rng.below(others.size)]
+        tabs[at].type("Opponent", rival.label)
+        in_tab[at].rival = rival
+        remembered.rival = rival
+      }
+      else => {
+        tabs[at].visit("/?night=2&side={side.name}")
+        in_tab[at] = Seats { side, rival: remembered.rival }
+      }
+    }
+
+    newcomer = open_tab("/")
+    for (tab, seats) in [(tabs[0], in_tab[0]), (tabs[1], in_tab[1]), (newcomer, remembered)] {
+      expect seats_in(tab) == (seats.side.title, seats.rival.name)
+    }
+
+    newcomer.close()
+  }
+}
+
+// A tab that's frozen doesn't hear what the others save.
+test "a choice is added to what's saved now, even in a tab that has missed another's" {
+  tab = open_tab("/")
+  tab.store(:local, "seats", `{"side":"misty","rival":"regular"}`, is_heard: false)
+  (choice, expected) = each(("Play as Sunny", ("Sunny", "regular")), ("Tipsy", ("Misty", "tipsy")))
+  if choice == "Tipsy" { tab.type("Opponent", choice) } else { tab.click(choice) }
+  expect seats_in(open_tab("/")) == expected
 }
