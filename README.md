@@ -25,7 +25,8 @@ Tab and Enter reach the arrows and records. H gives a hint, U undoes, R starts o
 - **A total of exactly zero goes to Misty,** since the brief has only two endings. No night has such a loop, but about a third of the shuffles do.
 - **You cut first,** and every jukebox can be won from there.
 - **The choice that made the ending unavoidable** is the earliest one after which the winner could always force a win. That's the loser's last slip, or else the winner's opening cut. If the game was settled before its last turn, so that not even a slip could change it, the list of turns says where.
-- **An address names the puzzle and the side,** once a game has begun, so it gives everyone the same jukebox. One with no side opens from the side that you last chose, and a bare one opens the first night that you haven't won.
+- **An address names the puzzle and the side,** once a game has begun, so it gives everyone the same jukebox. One with no side opens from your remembered side, and a bare one opens the first night that you haven't won.
+- **Your remembered side is that of your latest press of Play as,** in any tab, even if you already had that side. Such a press keeps the game in hand. Your remembered opponent is the one that you last changed the menu to. Choosing one never changes the other, and nor does a link. A tab that's open keeps its own seats.
 - **Picking the night that you're playing** keeps its game, unless that's over.
 - **A hint counts only against the game that it's given in.** You can read the winning cut, start over and win gold with it.
 - **A hint brings all of its words onto the screen,** with as much of the board as fits. If both were in view already, nothing moves. A double tap on Hint makes no move.
@@ -125,6 +126,8 @@ These are only tested.
 - That a medley plays in time after a flurry of presses. test/hurry.mjs checks its beat on the simulated clock, and how much work the browser was given. slow/held_key.mjs times it on the real clock. That takes minutes and a quiet machine, so it isn't among the tests, and should be run after any change to the sound.
 - Choosing an ending, its medley, closing a plan, and the notes' marks. test/plans.mjs steps through a plan of 92 endings on the built page. No opening of any night or shuffle led to more, in a search of them all.
 - High contrast. test/contrast.mjs measures the arrows and words in pictures of nights 1 and 10, in Chromium's emulated light and dark themes.
+- The remembered side and opponent, which are compared with a plain model in two tabs at once. The compiler checks only that nothing but a choice of side saves a side, and likewise for an opponent.
+- That you can always start over and win gold.
 - Hints, undo, addresses, the keyboard and the phone's layout. A key that's held acts once, apart from the arrow keys in a plan's list.
 
 ## The code

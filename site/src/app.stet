@@ -6,6 +6,7 @@ import ./state/awards
 import ./state/keys
 import ./state/memory
 import ./state/play
+import ./state/saved
 import ./state/sound
 import ./state/tried
 import ./state/what_if
@@ -59,6 +60,10 @@ claim before memory.add(occasion, reply) {
     and occasion.side == play.seats.side
     and play.seats.rival.strength == occasion.strength
 }
+
+// Only a choice of side saves a side, and only a choice of opponent saves an opponent.
+claim never uses saved.keep_side except [play.choose_side]
+claim never uses saved.keep_rival except [play.choose_rival]
 
 view Page() {
   <div class="room dark" on.keydown={keys.press(event)}>

@@ -14,7 +14,7 @@ import ../rules/review { Review }
 import ./address
 import ./awards { Award, Metal }
 import ./memory { Occasion }
-import ./saved { Seats }
+import ./saved { Rival, Seats }
 import ./sound
 import ./tried
 import ./what_if
@@ -194,11 +194,20 @@ pub fn start_over() {
   sound.hush()
 }
 
-pub fn change_seats(chosen: Seats) {
+pub fn choose_side(side: Patron) {
+  saved.keep_side(side)
+  change_seats(Seats { ..@seats, side })
+}
+
+pub fn choose_rival(rival: Rival) {
+  saved.keep_rival(rival)
+  change_seats(Seats { ..@seats, rival })
+}
+
+fn change_seats(chosen: Seats) {
   what_if.close()
   if chosen == @seats { return }
   @seats = chosen
-  saved.keep_seats(chosen)
   start_over()
 }
 

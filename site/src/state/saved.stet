@@ -20,4 +20,7 @@ Seats is Json
 live seats_slot = storage.slot("seats", Seats {})
 
 pub live seats = @seats_slot.value
-pub fn keep_seats(seats: Seats) { @seats_slot.set(seats) }
+
+// Each is saved alone, since a tab's other seat may be from a link, or older than another tab's.
+pub fn keep_side(side: Patron) { @seats_slot.change(it => it.side = side) }
+pub fn keep_rival(rival: Rival) { @seats_slot.change(it => it.rival = rival) }

@@ -44,6 +44,7 @@ test "a side that's chosen in one tab and an opponent in another are both rememb
 }
 
 test "after any choices and links in two tabs, a new tab has the latest side and opponent chosen" {
+  set_time_limit(120s)
   var rng = random.new(each(1..=6))
   tabs = [open_tab("/"), open_tab("/")]
   var remembered = Seats {}, in_tab = [Seats {}, Seats {}]

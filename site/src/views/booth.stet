@@ -1,7 +1,7 @@
 // Choosing a side and an opponent.
 import ../rules/jukebox { Patron }
 import ../state/play
-import ../state/saved { Rival, Seats }
+import ../state/saved { Rival }
 import ./faces { Portrait }
 
 table goal(patron: Patron) -> Str {
@@ -16,10 +16,7 @@ pub view Booth() {
     </div>
     <label>
       "Opponent"
-      <select
-        value={play.seats.rival}
-        on.change={play.change_seats(Seats { ..play.seats, rival: value })}
-      >
+      <select value={play.seats.rival} on.change={play.choose_rival(value)}>
         for rival in Rival.all { <option value={rival.name}>{rival.label}</option> }
       </select>
     </label>
@@ -35,7 +32,7 @@ view Seat(patron: Patron) {
     aria-label="Play as {patron.title}"
     aria-describedby="goal-{patron.name}"
     aria-pressed={@is_yours}
-    on.click={play.change_seats(Seats { ..play.seats, side: patron })}
+    on.click={play.choose_side(patron)}
   >
     <span class="who">
       <Portrait patron={patron}/>
