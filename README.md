@@ -22,7 +22,7 @@ Tab and Enter reach the arrows and records. H gives a hint, U undoes, R starts o
 
 ## Rules beyond the brief
 
-- **A total of exactly zero goes to Misty,** since the brief has only two endings. No night has such a loop, but about a third of the shuffles do.
+- **A total of exactly zero goes to Misty,** since the brief has only two endings. No night has such a loop, but two in five of the shuffles do.
 - **You cut first,** and every jukebox can be won from there.
 - **The choice that made the ending unavoidable** is the earliest one after which the winner could always force a win. That's the loser's last slip, or else the winner's opening cut. If the game was settled before its last turn, so that not even a slip could change it, the list of turns says where.
 - **An address names the puzzle and the side,** once a game has begun, so it gives everyone the same jukebox. One with no side opens from your remembered side, and a bare one opens the first night that you haven't won.
@@ -98,7 +98,7 @@ These are proved about the page as it runs, in app.stet and state/play.stet. The
 
 - Every move that the page makes for the full-strength opponent keeps a win if it has one. That it does move is only tested.
 - No reply is a needless repeat of those that the page remembers, and only the second turn of a game against the page is remembered as a reply. What "Last time" shows is only tested.
-- No new sound starts while the sound is off. That turning it off stops what's already playing is only tested.
+- No new sound is asked for while the sound is off. That turning it off stops what's already playing, or waiting to start, is only tested.
 - An award is given only when your side has beaten the page on one of the nights, and a gold one only at full strength. That a win does earn one, and that a hint or an undo makes it silver, are only tested.
 - An opening is noted only when a game against the page has finished with it.
 - Only a move can add an award or a note. That looking at a plan makes no move, and leaves your game and your notes alone, is only tested.
