@@ -1,6 +1,6 @@
 // These tests use the real synthesizer, so they run in Chromium.
-import test_tabs { BrowserTab, css, open_blank_tab, open_tab }
-import ./steps { beat_the_house, finish }
+import test_tabs { css, open_tab }
+import ./steps { beat_the_house, finish, is_in_view, open_on_a_phone }
 
 with test_tabs
 
@@ -25,7 +25,7 @@ test "on a phone, the help opens at its top" {
   tab = open_tab("/")
   tab.resize(390, 664)
   tab.click("Help")
-  expect_in_view(tab, [css("dialog h2")], 664)
+  expect is_in_view(tab.bounding_box(css("dialog h2")), (390, 664))
 }
 
 test "the largest night stands upright on a phone, and fits" {
@@ -37,20 +37,10 @@ test "the largest night stands upright on a phone, and fits" {
   expect first.x == last.x and first.width >= 44.0 and last.y + last.height <= 740.0
 }
 
-fn expect_in_view(tab: BrowserTab, targets: [Text], height: Int) {
-  for box in targets.map(target => tab.bounding_box(target)) {
-    expect 0.0 <= box.x and box.x + box.width <= 390.0
-    expect 0.0 <= box.y and box.y + box.height <= F64(height)
-  }
-}
-
 test "on a phone, the endings can be stepped through with the board in view" {
   set_time_limit(120s)
-  height = each(664, 844)
-  tab = open_blank_tab()
-  tab.add_touch_screen()
-  tab.resize(390, height)
-  tab.visit("/?night=10")
+  screen = each((390, 664), (390, 844))
+  tab = open_on_a_phone("/?night=10", screen)
   tab.click("Turn sound off")
   tab.click("Cut nothing")
   finish(tab)
@@ -60,13 +50,13 @@ test "on a phone, the endings can be stepped through with the board in view" {
   for number in [1, 2, 3, 4, 1] {
     expect tab.is_visible("What if… ending {number} of 4")
       and tab.bounding_box("Next ending") == next
-    expect_in_view(tab, parts, height)
+    for part in parts { expect is_in_view(tab.bounding_box(part), screen) }
     tab.tap("Next ending")
   }
 
   tab.tap(css(".ending:last-child .journey"))
   expect tab.is_visible("What if… ending 4 of 4") and not tab.overflows_horizontally(css("html"))
-  expect_in_view(tab, parts, height)
+  for part in parts { expect is_in_view(tab.bounding_box(part), screen) }
 }
 
 // "Maybe" would be 31 pixels wide in the type that wider screens get.

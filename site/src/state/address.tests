@@ -1,6 +1,6 @@
 import test_tabs { css, open_tab }
 import ../music/speaker { Speaker }
-import ../steps { SilentSpeaker, beat_the_house, cut }
+import ../steps { SilentSpeaker, beat_the_house, cut, go_to_night }
 
 with test_tabs, Speaker = SilentSpeaker {}
 
@@ -30,10 +30,7 @@ test "however a game was begun, its address gives that jukebox in any browser" {
     "move" => tab.click("Cut nothing")
     "side" => tab.click("Play as {other_side}")
     "opponent" => tab.type("Opponent", "Tipsy")
-    "night" => {
-      tab.click("Set list")
-      tab.click(css(".night", showing: "Slow Dance"))
-    }
+    "night" => go_to_night(tab, "Slow Dance")
     else => tab.click("Shuffle")
   }
 

@@ -3,23 +3,14 @@ import ../music/score { Bar, medley_bar, phrase, snip }
 import ../music/speaker { Speaker }
 import ../puzzles/set_list { night_count }
 import ../rules/jukebox { Mood }
-import ../steps { SilentSpeaker, cut, lose_the_last_night, open_with_friend, pick }
+import ../steps { SilentSpeaker, lose_the_last_night, open_with_friend, pick, play_out, sunnys_win }
 
 with test_tabs, Speaker = SilentSpeaker {}
 
 fn heard() -> List<Bar> { Speaker.queue.calls.map(call => call.args.bar) }
 
-// The loop is No Reply, Confetti and Almost. Five bars are heard before its medley.
-fn win_as_sunny() -> BrowserTab {
-  tab = open_with_friend()
-  cut(tab, 0, 1)
-  tab.click("Cut nothing")
-  pick(tab, [2, 3, 1, 2])
-  tab
-}
-
 test "each record is heard as it comes up" {
-  _ = win_as_sunny()
+  _ = play_out(sunnys_win)
   expect heard()[..5] == [snip(), phrase(-4), phrase(-6), phrase(8), phrase(-1)]
 }
 
@@ -29,7 +20,7 @@ test "pressing a record that can't be picked plays its phrase" {
 }
 
 test "the medley goes round only the loop, and lights the record that it's playing" {
-  tab = win_as_sunny()
+  tab = play_out(sunnys_win)
   wait(100ms)
   for number, song in ["No Reply", "Confetti", "Almost", "No Reply"] {
     expect tab.texts(css(".sounding .song")) == [song]
@@ -39,7 +30,7 @@ test "the medley goes round only the loop, and lights the record that it's playi
 }
 
 test "the medley stops at once when it's asked to, or when its game is left" {
-  tab = win_as_sunny()
+  tab = play_out(sunnys_win)
   hushes = Speaker.hush.calls.size
   tab.click(each("Pause medley", "Turn sound off", "Undo", "Start over", "Play as Misty"))
   expect Speaker.hush.calls.size > hushes
@@ -48,7 +39,7 @@ test "the medley stops at once when it's asked to, or when its game is left" {
 }
 
 test "a new ending gets its own medley, from the top, even after a pause" {
-  tab = win_as_sunny()
+  tab = play_out(sunnys_win)
   wait(2s)
   tab.click("Pause medley")
   tab.click("Undo")
@@ -67,7 +58,7 @@ test "the sound stays off after a reload, until it's turned on" {
 }
 
 test "turning the sound off in another tab stops this one's medley" {
-  _ = win_as_sunny()
+  _ = play_out(sunnys_win)
   other = open_tab("/")
   hushes = Speaker.hush.calls.size
   other.click("Turn sound off")
@@ -76,7 +67,7 @@ test "turning the sound off in another tab stops this one's medley" {
 }
 
 test "a record's phrase can't break into the medley, but can be heard while that's paused" {
-  tab = win_as_sunny()
+  tab = play_out(sunnys_win)
   pick(tab, [4])
   expect heard().size == 6
   tab.click("Pause medley")
@@ -130,10 +121,7 @@ test "each ending's medley plays from the top in place of any other, and then th
 }
 
 test "the medley goes on when a plan's only ending is the game itself" {
-  tab = open_with_friend()
-  cut(tab, 0, 1)
-  tab.click("Cut nothing")
-  pick(tab, [2, 4, 2])
+  tab = play_out([2, 4, 2])
   expect_cue(tab, "Show me why", sad_bars([-6, 5]))
   expect_cue(tab, "Back to my game", sad_bars([-6, 5]))
 }
@@ -157,7 +145,7 @@ test "a game that was paused is still paused after its plan has played" {
 }
 
 test "a plan's medley stops when the sound is turned off, or when its game is left" {
-  tab = win_as_sunny()
+  tab = play_out(sunnys_win)
   tab.click("Show me why")
   expect_cue(tab, each("Turn sound off", "Undo", "Start over", "Shuffle"), [])
 }

@@ -1,6 +1,8 @@
 import test_tabs { BrowserTab, css, open_tab, wait }
 import ../music/speaker { Speaker }
-import ../steps { SilentSpeaker, beat_the_house, cut, finish, open_with_friend }
+import ../steps {
+  SilentSpeaker, beat_the_house, cut, finish, go_to_night, open_with_friend, win_by_hints,
+}
 
 with test_tabs, Speaker = SilentSpeaker {}
 
@@ -53,11 +55,6 @@ fn try_opening(
   given
 }
 
-fn go_to_night(tab: BrowserTab, number: Int) {
-  tab.click("Set list")
-  tab.click(css(".night:nth-child({number})"))
-}
-
 test "seven tries of an opening get its seven replies, and gold can be won on the eighth" {
   tab = open_tab("/")
   expect try_opening(tab, 7, opening: "Cut Cold Coffee → Almost").sorted() == [
@@ -99,11 +96,11 @@ test "a round goes on after another strength, side, night, shuffle and opening" 
   tab.click("Play as Misty")
   _ = try_opening(tab, 1, opening: "Cut Almost → No Reply")
   tab.click("Play as Sunny")
-  go_to_night(tab, 10)
+  go_to_night(tab, "Closing Time")
   _ = try_opening(tab, 1, opening: "Cut Maybe → So-So")
   tab.click("Shuffle")
   _ = try_opening(tab, 1, opening: "Cut nothing")
-  go_to_night(tab, 2)
+  go_to_night(tab, "Happy Hour")
   _ = try_opening(tab, 1, opening: "Cut nothing")
   expect (first_four + try_opening(tab, 4, after: first_four[3])).sorted() == eight_replies.sorted()
 }
@@ -167,19 +164,6 @@ test "a cut in a note's plan isn't a reply" {
   }
 }
 
-// Sunny's exits on the first night.
-const sunnys_arrows: List<Text> = ["1-0", "1-2", "2-3", "2-4", "4-2", "4-3"]
-
-fn win_by_hints(tab: BrowserTab) {
-  wait(10s)
-  while tab.is_visible("Sunny, pick a record") {
-    tab.click("Hint")
-    advised = sunnys_arrows.first_where(arrow => tab.count(css("#arrow-{arrow}.advised")) == 1)
-    tab.click(css("#arrow-{advised else panic("there is a way to win")}"))
-    wait(10s)
-  }
-}
-
 test "going back to a reply that was the deciding slip gets another, which names it" {
   tab = open_tab("/")
   tab.type("Opponent", "Tipsy")
@@ -208,7 +192,7 @@ test "neither a reload nor a second tab has a Last time" {
 
 test "a friend's cuts don't count, and never have a Last time" {
   tab = open_with_friend()
-  go_to_night(tab, 2)
+  go_to_night(tab, "Happy Hour")
   var latest: Text? = none
   for _ in 0..2 {
     tab.type("Opponent", "A friend, on this device")

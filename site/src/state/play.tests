@@ -1,6 +1,6 @@
 import test_tabs { css, open_tab, wait }
 import ../music/speaker { Speaker }
-import ../steps { SilentSpeaker, cut, open_with_friend, pick }
+import ../steps { SilentSpeaker, cut, go_to_night, open_with_friend }
 
 with test_tabs, Speaker = SilentSpeaker {}
 
@@ -102,14 +102,13 @@ test "a game survives a press on your own seat, and a change of seats in another
 
 test "nothing that leaves the puzzle and the seats as they are takes away a turn" {
   tab = open_with_friend()
-  tab.visit(each("/?night=2&side=sunny", "/?night=3&side=misty"))
+  (address, title) =
+    each(("/?night=2&side=sunny", "Happy Hour"), ("/?night=3&side=misty", "Two for the Road"))
+  tab.visit(address)
   tab.click("Cut nothing")
   turns = tab.texts(css(".deed"))
   match each("night", "seat", "opponent", "set list", "help", "sound", "hint") {
-    "night" => {
-      tab.click("Set list")
-      tab.click(css(".night[aria-pressed=true]"))
-    }
+    "night" => go_to_night(tab, title)
     "seat" => tab.click(css(".seat[aria-pressed=true]"))
     "opponent" => tab.type("Opponent", "A friend, on this device")
     "set list" => tab.click("Set list")

@@ -1,7 +1,7 @@
 import random
-import test_tabs { BoundingBox, BrowserTab, css, open_blank_tab, open_tab, wait }
+import test_tabs { BoundingBox, css, open_tab, wait }
 import ../music/speaker { Speaker }
-import ../steps { SilentSpeaker, beat_the_house, lose_by_passing }
+import ../steps { SilentSpeaker, beat_the_house, is_in_view, lose_by_passing, open_on_a_phone }
 
 with test_tabs, Speaker = SilentSpeaker {}
 
@@ -72,22 +72,14 @@ test "whatever was pressed, Start over works after any move or help, and gold ca
   expect tab.is_visible("A gold record!")
 }
 
-fn open_on_a_phone(address: Str, width: Int, height: Int) -> BrowserTab {
-  tab = open_blank_tab()
-  tab.add_touch_screen()
-  tab.resize(width, height)
-  tab.visit(address)
-  tab
-}
-
 test "on a phone, a hint's words are on the screen after scrolling down to its button" {
   set_time_limit(120s)
-  (width, height) = each((390, 844), (390, 664), (320, 568), (844, 390))
+  screen = each((390, 844), (390, 664), (320, 568), (844, 390))
   (night, advice) = each(
     (10, "To win, cut Maybe → Empty Chair."),
     (1, "Nothing wins from here unless Misty slips."),
   )
-  tab = open_on_a_phone("/?night={night}", width, height)
+  tab = open_on_a_phone("/?night={night}", screen)
   if night == 1 {
     tab.tap("Cut nothing")
     wait(10s)
@@ -95,8 +87,7 @@ test "on a phone, a hint's words are on the screen after scrolling down to its b
 
   tab.scroll_by(css("html"), 0.0, 2000.0)
   tab.tap("Hint")
-  words = tab.bounding_box(css(".detail", text: advice))
-  expect 0.0 <= words.y <= F64(height) - words.height
+  expect is_in_view(tab.bounding_box(css(".detail", text: advice)), screen)
 }
 
 // How many pixels of a box's height are inside the window.
@@ -104,26 +95,24 @@ fn height_in_view(box: BoundingBox, height: Int) -> F64 {
   min(box.y + box.height, F64(height)) - max(box.y, 0.0)
 }
 
-fn is_in_view(box: BoundingBox, height: Int) -> Bool { 0.0 <= box.y <= F64(height) - box.height }
-
 test "from anywhere on the page, a hint shows its words and the board, and scrolls only if it must" {
   set_time_limit(120s)
-  (width, height) = each((390, 844), (390, 664), (320, 568), (844, 390), (820, 1180), (1280, 800))
-  tab = open_on_a_phone("/?night={each(1, 10)}", width, height)
+  screen = each((390, 844), (390, 664), (320, 568), (844, 390), (820, 1180), (1280, 800))
+  tab = open_on_a_phone("/?night={each(1, 10)}", screen)
   for distance in [0.0, 60.0, 130.0, 250.0, 400.0, 2000.0] {
     tab.press("r")
     tab.scroll_by(css("html"), 0.0, -2000.0)
     tab.scroll_by(css("html"), 0.0, distance)
     top = tab.bounding_box(css("h1")).y
-    was_in_view = tab.bounding_boxes(css(".detail, .board")).all(box => is_in_view(box, height))
-    if is_in_view(tab.bounding_box("Hint"), height) { tab.tap("Hint") } else { tab.press("h") }
+    was_in_view = tab.bounding_boxes(css(".detail, .board")).all(box => is_in_view(box, screen))
+    if is_in_view(tab.bounding_box("Hint"), screen) { tab.tap("Hint") } else { tab.press("h") }
 
     (words, board) = (tab.bounding_box(css(".detail")), tab.bounding_box(css(".board")))
-    expect tab.has_text(css(".detail"), "To win, cut") and is_in_view(words, height)
+    expect tab.has_text(css(".detail"), "To win, cut") and is_in_view(words, screen)
 
     // A page scrolls by whole pixels.
-    room = F64(height) - (board.y - words.y)
-    expect height_in_view(board, height) >= min(board.height, room) - 2.0
+    room = F64(screen.1) - (board.y - words.y)
+    expect height_in_view(board, screen.1) >= min(board.height, room) - 2.0
     if was_in_view { expect tab.bounding_box(css("h1")).y == top }
   }
 }

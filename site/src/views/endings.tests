@@ -1,7 +1,8 @@
 import test_tabs { BrowserTab, css, open_tab }
 import ../music/speaker { Speaker }
 import ../steps {
-  SilentSpeaker, cut, finish, lose_by_passing, lose_the_last_night, open_with_friend, pick,
+  SilentSpeaker, cut, finish, go_to_night, lose_by_passing, lose_the_last_night, open_with_friend,
+  pick, play_out,
 }
 
 with test_tabs, Speaker = SilentSpeaker {}
@@ -64,10 +65,7 @@ test "after a winning opening, the plan starts from the loser's actual reply" {
 }
 
 test "if the last turn decided it, the game is the only ending" {
-  tab = open_with_friend()
-  cut(tab, 0, 1)
-  tab.click("Cut nothing")
-  pick(tab, [2, 4, 2])
+  tab = play_out([2, 4, 2])
   tab.click("Show me why")
   expect tab.is_visible("Misty’s plan has 1 ending") and tab.is_disabled("Next ending")
   expect tab.texts(css(".journey")) == ["Cold Coffee, No Reply, Top Down, back to No Reply: −1"]
@@ -92,10 +90,7 @@ test "anything that acts on the game closes the plan, and then acts as usual" {
   match action {
     "u" | "r" => tab.press(action)
     "Tipsy" => tab.type("Opponent", action)
-    "Happy Hour" => {
-      tab.click("Set list")
-      tab.click(css(".night", showing: action))
-    }
+    "Happy Hour" => go_to_night(tab, action)
     else => tab.click(action)
   }
 

@@ -2,7 +2,10 @@ import json
 import test_tabs { BrowserTab, css, open_tab, wait }
 import ../music/speaker { Speaker }
 import ../state/awards { Award }
-import ../steps { SilentSpeaker, beat_the_house, cut, lose_by_passing, open_with_friend, pick }
+import ../steps {
+  SilentSpeaker, beat_the_house, cut, go_to_night, lose_by_passing, open_with_friend, play_out,
+  sunnys_win, win_by_hints,
+}
 
 with test_tabs, Speaker = SilentSpeaker {}
 
@@ -16,8 +19,7 @@ fn first_night_note(tab: BrowserTab) -> Text {
 test "picking a night in the middle of a game starts afresh, and its address brings it back" {
   tab = open_tab("/?night=10")
   cut(tab, 11, 12)
-  tab.click("Set list")
-  tab.click(css(".night", showing: "Two for the Road"))
+  go_to_night(tab, "Two for the Road")
   expect tab.is_visible("Sunny, cut one arrow") and tab.address() == "/?night=3&side=sunny"
   tab.reload()
   expect tab.texts(css(".disc .mood")) == ["−7", "−9", "−8", "+2", "−3", "+9", "+3"]
@@ -81,21 +83,10 @@ test "silver can be bettered, and gold is never lost" {
 }
 
 test "a game with a friend earns nothing, but leads on to the next night" {
-  tab = open_with_friend()
-  cut(tab, 0, 1)
-  tab.click("Cut nothing")
-  pick(tab, [2, 3, 1, 2])
+  tab = play_out(sunnys_win)
   expect first_night_note(tab) == "5 records"
   tab.click("Next night")
   expect tab.is_visible("Night 2 · Happy Hour")
-}
-
-fn win_by_hints(tab: BrowserTab) {
-  while not tab.is_visible("Sunny wins") {
-    tab.click("Hint")
-    tab.click(css(".wire:nth-child(1 of .advised)"))
-    wait(30s)
-  }
 }
 
 test "each win is hung under its own night beside the others, and a shuffle's isn't hung" {
@@ -140,8 +131,7 @@ test "the page opens at the first night that's still to win, or else at the last
 test "going back from the set list by the night that's being played keeps its game" {
   tab = open_with_friend()
   cut(tab, 0, 1)
-  tab.click("Set list")
-  tab.click(css(".night", showing: "Opening Time"))
+  go_to_night(tab, "Opening Time")
   expect tab.count(css("dialog")) == 0
   expect tab.texts(css(".deed")) == ["Sunny cut Cold Coffee → Almost"]
 }
@@ -149,7 +139,17 @@ test "going back from the set list by the night that's being played keeps its ga
 test "once a night is over, picking it again starts it afresh" {
   tab = open_tab("/")
   lose_by_passing(tab)
-  tab.click("Set list")
-  tab.click(css(".night", showing: "Opening Time"))
+  go_to_night(tab, "Opening Time")
   expect tab.is_visible("Sunny, cut one arrow")
+}
+
+test "the set list marks just the night that's being played" {
+  (address, night) = each(
+    ("/", "1. Opening Time"),
+    ("/?night=2&side=sunny", "2. Happy Hour"),
+    ("/?night=3&side=misty", "3. Two for the Road"),
+  )
+  tab = open_tab(address)
+  tab.click("Set list")
+  expect tab.texts(css(".night[aria-pressed=true] strong")) == [night]
 }

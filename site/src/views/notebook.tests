@@ -5,8 +5,8 @@ import ../puzzles/set_list { night }
 import ../rules/jukebox { Arrow }
 import ../state/tried { Attempt }
 import ../steps {
-  SilentSpeaker, beat_the_house, cut, finish, lose_by_passing, lose_the_last_night,
-  open_with_friend, pick,
+  SilentSpeaker, beat_the_house, cut, desktop, finish, go_to_night, is_in_view, lose_by_passing,
+  lose_the_last_night, open_with_friend, pick,
 }
 
 with test_tabs, Speaker = SilentSpeaker {}
@@ -214,9 +214,8 @@ test "a hint closes a note's plan, and a second look at the plan doesn't undo it
 test "a note's plan falls silent when it's closed, even by picking the night or side in hand" {
   tab = open_first_notes_plan()
   (bars, hushes) = (Speaker.queue.calls.size, Speaker.hush.calls.size)
-  control = each("Back to my game", "Play as Sunny", "Set list")
-  tab.click(control)
-  if control == "Set list" { tab.click(css(".night[aria-pressed=true]")) }
+  control = each("Back to my game", "Play as Sunny", "Opening Time")
+  if control == "Opening Time" { go_to_night(tab, control) } else { tab.click(control) }
   wait(10s)
   expect tab.is_visible("Sunny, cut one arrow")
   expect Speaker.queue.calls.size == bars and Speaker.hush.calls.size > hushes
@@ -259,7 +258,7 @@ test "with every opening of the last night tried, the last note's plan opens in 
   expect tab.is_visible("29 of 29 openings tried")
   expect notes(tab).filter(note => not note.ends_with("loses")) == ["Maybe → Empty Chair can win"]
   tab.click(css(".notebook li:last-child button"))
-  for box in tab.bounding_boxes(css(".board, .gist")) { expect 0.0 <= box.y <= 800.0 - box.height }
+  for box in tab.bounding_boxes(css(".board, .gist")) { expect is_in_view(box, desktop) }
 }
 
 test "older awards and settings are kept, and a damaged or impossible note is passed over" {

@@ -1,17 +1,10 @@
 import test_tabs { BrowserTab, css, open_tab, wait }
 import ../music/speaker { Speaker }
-import ../steps { SilentSpeaker, cut, lose_by_passing, open_with_friend, pick }
+import ../steps {
+  SilentSpeaker, cut, lose_by_passing, open_with_friend, pick, play_out, sunnys_win,
+}
 
 with test_tabs, Speaker = SilentSpeaker {}
-
-// Sunny makes a winning cut, and Misty passes.
-fn play_out(records: [Int]) -> BrowserTab {
-  tab = open_with_friend()
-  cut(tab, 0, 1)
-  tab.click("Cut nothing")
-  pick(tab, records)
-  tab
-}
 
 // Misty makes her only losing cut on the second turn, and Sunny has two more choices to make.
 fn slip_early() -> BrowserTab {
@@ -23,7 +16,7 @@ fn slip_early() -> BrowserTab {
 }
 
 test "the sum has only the loop's records" {
-  tab = play_out([2, 3, 1, 2])
+  tab = play_out(sunnys_win)
   expect tab.is_visible("A cheerful ending")
   expect tab.texts(css(".sum li")) == ["−6 No Reply", "+8 Confetti", "−1 Almost", "= +1 Total"]
   expect tab.texts(css(".average"))
@@ -31,7 +24,7 @@ test "the sum has only the loop's records" {
 }
 
 test "a win without a slip is put down to the cut, which gets the star" {
-  tab = play_out([2, 3, 1, 2])
+  tab = play_out(sunnys_win)
   expect tab.is_visible("Turn 1: Sunny cut Cold Coffee → Almost.")
   expect tab.texts(css(".reason"))
     == ["From then on, Misty had no way out unless Sunny slipped, and Sunny never did."]
