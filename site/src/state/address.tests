@@ -4,6 +4,21 @@ import ../steps { SilentSpeaker, beat_the_house, cut, go_to_night }
 
 with test_tabs, Speaker = SilentSpeaker {}
 
+test "a shuffle's address gives a friend the same jukebox" {
+  tab = open_tab("/")
+  tab.click("Shuffle")
+  other = open_tab(tab.address(), browser: "phone")
+  expect other.has_text(css(".billing"), "Shuffle no.")
+  expect other.texts(css(".disc")) == tab.texts(css(".disc"))
+}
+
+test "a broken address opens the first night" {
+  tab = open_tab(
+    each("/?night=0", "/?night=11", "/?night=two", "/?shuffle=-1", "/?shuffle=99999999999999999999")
+  )
+  expect tab.is_visible("Night 1 · Opening Time")
+}
+
 test "a shuffle that's shared by someone who plays Misty has the same moods for their friend" {
   tab = open_tab("/?shuffle=2")
   tab.click("Play as Misty")

@@ -1,12 +1,12 @@
 // Plays whole games on the page, beside a plain model that shares none of the rules' code.
 import random
 import test_tabs { BrowserTab, css }
-import ../music/score { Bar, medley_bar, phrase }
-import ../music/songs { song }
-import ../music/speaker { Speaker }
-import ../puzzles/set_list { night, night_count }
-import ../rules/jukebox { Mood, Record }
-import ../steps { SilentSpeaker, open_with_friend }
+import ./music/score { Bar, medley_bar, phrase }
+import ./music/songs { song }
+import ./music/speaker { Speaker }
+import ./puzzles/set_list { night, night_count }
+import ./rules/jukebox { Mood, Record }
+import ./steps { SilentSpeaker, open_with_friend }
 
 with test_tabs, Speaker = SilentSpeaker {}
 
