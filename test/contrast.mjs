@@ -1,19 +1,16 @@
 #!/usr/bin/env node
 // Takes pictures of the built page in high-contrast themes, which a page test can't turn on.
 import assert from "node:assert/strict"
-import { after, test } from "node:test"
-import { openChromium } from "./support/chromium.mjs"
+import { test } from "node:test"
+import { lastNight } from "./support/games.mjs"
+import { openPage } from "./support/page.mjs"
 import { contrast, pixelRatio, takePicture } from "./support/picture.mjs"
-import { stepsFor, withFriend } from "./support/steps.mjs"
 
-const chromium = await openChromium(process.env.SITE, withFriend)
-const { onEach, boxes, click, play } = stepsFor(chromium)
-after(() => chromium.close())
+const page = await openPage()
+const { send, onEach, boxes, click, pressButton, cut, pick, play, resize } = page
+await resize({ width: 1100, height: 1100, pixelRatio })
 
-const desktop = { width: 1100, height: 1100, deviceScaleFactor: pixelRatio, mobile: false }
-await chromium.send("Emulation.setDeviceMetricsOverride", desktop)
-
-const useTheme = scheme => chromium.send("Emulation.setEmulatedMedia", {
+const useTheme = scheme => send("Emulation.setEmulatedMedia", {
   features: [
     { name: "forced-colors", value: "active" },
     { name: "prefers-color-scheme", value: scheme },
@@ -23,7 +20,7 @@ const useTheme = scheme => chromium.send("Emulation.setEmulatedMedia", {
 
 async function look() {
   await onEach("body", () => document.getAnimations().forEach(fade => fade.finish()))
-  return takePicture(chromium)
+  return takePicture(page)
 }
 
 // Each arrow's color, and its contrast at whichever end of its shaft has the least.
@@ -93,13 +90,13 @@ async function assertReadable(selector) {
 for (const scheme of ["light", "dark"]) {
   test(`in a ${scheme} theme, the first night's arrows stand out`, async () => {
     await useTheme(scheme)
-    await play("/?night=1", [], [])
+    await play({ address: "/?night=1" })
     await assertArrowsStandOut()
   })
 
   test(`in a ${scheme} theme, both sides' buttons can be read from either side`, async () => {
     await useTheme(scheme)
-    await play("/?night=1", [], [])
+    await play({ address: "/?night=1" })
     for (const side of ["sunny", "misty"]) {
       await click(`.seat.${side}`)
       await assertReadable(".seat")
@@ -109,37 +106,44 @@ for (const scheme of ["light", "dark"]) {
 
 // Each opening is a pass, which is a slip, so the verdict has advice too.
 const games = [
-  { night: 1, side: "sunny", reply: "#arrow-1-2", picks: ["#record-1", "#record-0"] },
-  { night: 1, side: "misty", reply: "#arrow-1-2", picks: ["#record-1", "#record-0"] },
-  { night: 10, side: "sunny", reply: "#arrow-0-1", picks: ["#record-2", "#record-0"] },
+  { night: 1, side: "sunny", cuts: [null, "1-2"], picks: [1, 0] },
+  { night: 1, side: "misty", cuts: [null, "1-2"], picks: [1, 0] },
+  { night: 10, side: "sunny", cuts: lastNight.cuts, picks: lastNight.picks },
 ]
 
-const pass = ".tray button"
-const hint = ".controls button:first-child"
-const whatWouldHaveWon = ".verdict button:last-child"
+async function assertAllIsClear() {
+  await assertArrowsStandOut()
+  await assertReadable("body")
+}
 
 for (const scheme of ["light", "dark"]) {
-  for (const { night, side, reply, picks } of games) {
+  for (const { night, side, cuts, picks } of games) {
     test(`in a ${scheme} theme, all of night ${night} can be seen and read as ${side}`, async () => {
       await useTheme(scheme)
-      await play(`/?night=${night}&side=${side}`, [], [])
-      const stages = [[], [hint], [pass, reply], [hint], [...picks, whatWouldHaveWon], ["#why"]]
-      for (const presses of stages) {
-        for (const target of presses) await click(target)
-        await assertArrowsStandOut()
-        await assertReadable("body")
-      }
+      await play({ address: `/?night=${night}&side=${side}` })
+      await assertAllIsClear()
+      await pressButton("Hint")
+      await assertAllIsClear()
+      for (const arrow of cuts) await cut(arrow)
+      await assertAllIsClear()
+      await pressButton("Hint")
+      await assertAllIsClear()
+      for (const id of picks) await pick(id)
+      await pressButton("What would have won?")
+      await assertAllIsClear()
+      await pressButton("Show me why")
+      await assertAllIsClear()
     })
   }
 
   test(`in a ${scheme} theme, a chosen button can be read, even under the pointer`, async () => {
     await useTheme(scheme)
-    await play("/?night=1", [], [])
+    await play({ address: "/?night=1" })
     for (const button of [".seat", ".night"]) {
       if (button === ".night") await click("[aria-label='Set list']")
       await assertReadable(button)
       const [{ x, y }] = await boxes(`${button}[aria-pressed=true]`)
-      await chromium.send("Input.dispatchMouseEvent", { type: "mouseMoved", x: x + 6, y: y + 6 })
+      await send("Input.dispatchMouseEvent", { type: "mouseMoved", x: x + 6, y: y + 6 })
       await assertReadable(button)
     }
   })

@@ -2,22 +2,19 @@
 // A hint scrolls the board under the finger, so this presses one spot twice on the built page. In a
 // page test, both halves of a double tap go to one element.
 import assert from "node:assert/strict"
-import { after, test } from "node:test"
+import { test } from "node:test"
 import { setTimeout as sleep } from "node:timers/promises"
-import { openChromium } from "./support/chromium.mjs"
-import { stepsFor, withFriend } from "./support/steps.mjs"
+import { openPage } from "./support/page.mjs"
 
-const chromium = await openChromium(process.env.SITE, withFriend)
-const { onEach, click, play, doubleClick } = stepsFor(chromium)
-after(() => chromium.close())
+const { send, onEach, turns, click, play, resize, doubleClickAt } = await openPage()
 
-await chromium.send("Emulation.setTouchEmulationEnabled", { enabled: true })
+await send("Emulation.setTouchEmulationEnabled", { enabled: true })
 
 // The taps don't wait for the page, which on a busy machine would make them two single ones.
-async function doubleTap(x, y) {
+async function doubleTapAt({ x, y }) {
   const touch = async (type, touchPoints, ms) => {
     await sleep(ms)
-    await chromium.send("Input.dispatchTouchEvent", { type, touchPoints })
+    await send("Input.dispatchTouchEvent", { type, touchPoints })
   }
 
   const tap = ms => [touch("touchStart", [{ x, y }], ms), touch("touchEnd", [], ms + 30)]
@@ -25,7 +22,6 @@ async function doubleTap(x, y) {
 }
 
 const hint = ".controls button:first-child"
-const turns = async () => (await onEach("body", it => it.querySelectorAll(".deed").length))[0]
 
 // Once a hint has scrolled the page, this finds a spot that would make a move, and scrolls down
 // until Hint is there instead.
@@ -36,7 +32,7 @@ function coverAMove(button) {
       if (!document.elementFromPoint(x, y).closest(".cuttable, .choice, .tray button")) continue
       scrollBy(0, top + height / 2 - y)
       if (!button.contains(document.elementFromPoint(x, y))) throw new Error("Hint isn't there")
-      return [x, y]
+      return { x, y }
     }
   }
 
@@ -44,16 +40,15 @@ function coverAMove(button) {
 }
 
 for (const [width, height] of [[390, 844], [390, 664], [320, 568], [844, 390]]) {
-  for (const [name, pressTwice] of [["tap", doubleTap], ["click", doubleClick]]) {
+  for (const [name, pressTwice] of [["tap", doubleTapAt], ["click", doubleClickAt]]) {
     test(`at ${width} × ${height}, a double ${name} on Hint makes no move`, async () => {
-      const phone = { width, height, deviceScaleFactor: 1, mobile: true }
-      await chromium.send("Emulation.setDeviceMetricsOverride", phone)
+      await resize({ width, height, isPhone: true })
       for (const cuts of [[], [null, null]]) {
-        await play("/?night=10", cuts, [])
+        await play({ address: "/?night=10", cuts })
         await onEach(hint, it => it.scrollIntoView())
         await click(hint)
         const [spot] = await onEach(hint, coverAMove)
-        await pressTwice(...spot)
+        await pressTwice(spot)
         assert.equal(await turns(), cuts.length)
       }
     })

@@ -2,11 +2,11 @@
 // Breaks off the built page's sound again and again, and listens to the medley that follows.
 import assert from "node:assert/strict"
 import { test } from "node:test"
-import { sampleRate } from "./support/recording.mjs"
 import {
-  _, assertAudible, assertPlays, assertSilent, chromium, cut, melody, pressButton, pressRecord,
-  record, tape, wait,
+  _, assertAudible, assertPlays, assertSilent, melody, openNight, page, record, tape, wait,
 } from "./support/studio.mjs"
+
+const { click, cut, focus, hold, pressButton, pressKey, pressRecord } = page
 
 // A tape never stalls, so this goes by the work that a browser would have had. A bar has up to 85
 // sources, and Chromium fell behind with 20 bars at once, or with 30 new ones a second.
@@ -35,10 +35,12 @@ async function hearOut(tempo) {
   return starts[0]
 }
 
-async function pressKey(key, windowsVirtualKeyCode, autoRepeat = false) {
-  const press = { type: "keyDown", key, code: key, windowsVirtualKeyCode, autoRepeat }
-  await chromium.send("Input.dispatchKeyEvent", press)
-  await tape("settle")
+// Paces presses by the tape's clock.
+const onTape = perSecond => async presses => {
+  for (const press of presses) {
+    await wait(1 / perSecond)
+    await press()
+  }
 }
 
 // Both loops have two songs, and begin with Empty Chair. The fourth bar is back on the first chord.
@@ -50,20 +52,16 @@ for (const [name, closes, secondTune] of [
     let start
     const sound = await record(10, 20, async () => {
       await pressButton("Cut nothing")
-      await cut(2, 0)
+      await cut("2-0")
       for (const title of ["Empty Chair", "Maybe", "Empty Chair"]) {
         await wait(1)
         await pressRecord(title)
       }
 
       await pressButton("Show me why")
-      await tape("focus", ".ending input")
-      for (let step = 0; step < 90; step++) {
-        await wait(1 / 30)
-        await pressKey("ArrowDown", 40, step > 0)
-      }
-
-      if (closes) await pressKey("Escape", 27)
+      await focus(".ending input")
+      await hold("ArrowDown", 90, onTape(30))
+      if (closes) await pressKey("Escape")
       start = await hearOut(80)
     })
 
@@ -78,7 +76,7 @@ const overAndOver = (...presses) => Array(6).fill(presses).flat()
 const button = label => () => pressButton(label)
 const disc = title => () => pressRecord(title)
 const [openPlan, closePlan] = ["Show me why", "Back to my game"].map(button)
-const nextEnding = () => tape("click", "[aria-label='Next ending']")
+const nextEnding = () => click("[aria-label='Next ending']")
 const lastPicks = ["Confetti", "Almost", "No Reply"].map(disc)
 const fidgets = {
   "pausing": overAndOver(button("Pause medley"), button("Play medley")),
@@ -91,20 +89,15 @@ const fidgets = {
 for (const [name, presses] of Object.entries(fidgets)) {
   for (const perSecond of [6, 100]) {
     test(`after ${name} at ${perSecond} presses a second, the medley plays in time`, async () => {
-      await chromium.visit("/?night=1")
-      await tape("load", { seconds: 1, sampleRate })
-      await cut(1, 0)
+      await openNight(1, 1)
+      await cut("1-0")
       await wait(1)
       for (const press of [button("Cut nothing"), disc("No Reply"), ...lastPicks]) {
         await press()
         await wait(1)
       }
 
-      for (const press of presses) {
-        await wait(1 / perSecond)
-        await press()
-      }
-
+      await onTape(perSecond)(presses)
       await hearOut(150)
     })
   }
@@ -114,7 +107,7 @@ test("turning the sound off also calls off a phrase that's waiting to start", as
   const sound = await record(1, 2, async () => {
     await pressRecord("Confetti")
     await pressRecord("Almost")
-    await tape("click", "[aria-label='Turn sound off']")
+    await click("[aria-label='Turn sound off']")
     await wait(2)
   })
 

@@ -4,9 +4,10 @@
 import assert from "node:assert/strict"
 import { test } from "node:test"
 import {
-  _, assertAudible, assertPlays, assertSilent, audible, bass, cut, melody, pressButton, pressRecord,
-  record, tape, wait,
+  _, assertAudible, assertPlays, assertSilent, audible, bass, melody, page, record, tape, wait,
 } from "./support/studio.mjs"
+
+const { cut, pressButton, pressRecord } = page
 
 // The page starts each sound this many seconds after it's asked for.
 const lead = 0.08
@@ -50,7 +51,7 @@ test("a happy phrase and a sad one each play their own tune, in time", async () 
 
 test("a cut makes a short snip", async () => {
   const sound = await record(1, 2, async () => {
-    await cut(0, 1)
+    await cut("0-1")
     await wait(2)
   })
 
@@ -75,7 +76,7 @@ const heartbroken = { picks: ["Top Down"], tempo: 80, tune: [72, _, 71, _, 72, _
 
 // The medley begins one second into the recording.
 async function reach(ending) {
-  await cut(0, 1)
+  await cut("0-1")
   await pressButton("Cut nothing")
   for (const title of ["No Reply", ...ending.picks]) await pressRecord(title)
   await wait(1)

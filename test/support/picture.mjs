@@ -3,8 +3,8 @@ import { inflateSync } from "node:zlib"
 // A picture of the window, at two pixels to each of the page's, so that thin lines have their color.
 export const pixelRatio = 2
 
-export async function takePicture(chromium) {
-  const { data } = await chromium.send("Page.captureScreenshot", { optimizeForSpeed: true })
+export async function takePicture(page) {
+  const { data } = await page.send("Page.captureScreenshot", { optimizeForSpeed: true })
   const { width, depth, bytes } = decodePng(Buffer.from(data, "base64"))
   return {
     // The red, green and blue at a point of the page.

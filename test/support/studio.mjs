@@ -1,27 +1,27 @@
 // Opens the built page with a tape for its speakers, for the scripts that listen to it.
 import assert from "node:assert/strict"
 import { readFile } from "node:fs/promises"
-import { after } from "node:test"
-import { openChromium } from "./chromium.mjs"
+import { openPage } from "./page.mjs"
 import { Recording, sampleRate } from "./recording.mjs"
 
 export const audible = 0.02
 const silent = 0.001
 
 const preamble = await readFile(new URL("tape.js", import.meta.url), "utf8")
-export const chromium = await openChromium(process.env.SITE, preamble)
-after(() => chromium.close())
+export const page = await openPage({ preamble })
 
-export const tape = (step, ...values) => chromium.evaluate(`tape.${step}(...${JSON.stringify(values)})`)
+export const tape = (step, ...values) => page.evaluate(`tape.${step}(...${JSON.stringify(values)})`)
 export const wait = seconds => tape("wait", seconds)
-export const cut = (from, to) => tape("click", `#arrow-${from}-${to}`)
-export const pressRecord = title => tape("click", ".disc", title)
-export const pressButton = label => tape("click", "button", label)
 
-// Records a night with a friend, from its first sound. Whatever the steps are, it mustn't clip.
-export async function record(night, seconds, steps) {
-  await chromium.visit(`/?night=${night}`)
+// The tape has room for this many seconds.
+export async function openNight(night, seconds) {
+  await page.play({ address: `/?night=${night}` })
   await tape("load", { seconds, sampleRate })
+}
+
+// Records a night from its first sound. Whatever the steps are, it mustn't clip.
+export async function record(night, seconds, steps) {
+  await openNight(night, seconds)
   await steps()
   const sound = new Recording(await tape("render"))
   assert.ok(sound.peak() < 1, `it clips, with a peak of ${sound.peak()}`)

@@ -1,10 +1,6 @@
 // This runs in the page, and gives it an AudioContext that plays onto a tape. The page's timers and
 // the tape move only when a test waits, so what's recorded doesn't depend on the machine's speed.
-localStorage.clear()
-
 globalThis.tape = (() => {
-  const realSetTimeout = setTimeout.bind(window)
-  const settle = () => new Promise(done => requestAnimationFrame(() => realSetTimeout(done)))
   const timers = new Map()
   let lastTimer = 0
   let pageMs = 0
@@ -54,39 +50,10 @@ globalThis.tape = (() => {
     pageMs = ms
   }
 
-  async function find(selector, text = "") {
-    for (let frame = 0; frame < 600; frame++) {
-      const matches = [...document.querySelectorAll(selector)]
-      const found = matches.find(it => it.textContent.includes(text))
-      if (found) return found
-      await new Promise(requestAnimationFrame)
-    }
-
-    throw new Error(`the page has no ${selector} ${text}`)
-  }
-
   return {
-    async load(chosen) {
-      options = chosen
-      const opponent = await find("select")
-      opponent.value = "friend"
-      opponent.dispatchEvent(new Event("change", { bubbles: true }))
-      await settle()
-    },
-
-    settle,
+    load(chosen) { options = chosen },
     now: () => tapeMs / 1000,
     sources: () => [...sources.values()],
-
-    async focus(selector) {
-      (await find(selector)).focus()
-    },
-
-    async click(selector, text) {
-      const element = await find(selector, text)
-      element.dispatchEvent(new PointerEvent("click", { bubbles: true, detail: 1 }))
-      await settle()
-    },
 
     async wait(seconds) {
       const end = pageMs + seconds * 1000
@@ -96,7 +63,7 @@ globalThis.tape = (() => {
         moveClocksTo(Math.max(timer.due, pageMs))
         timers.delete(id)
         timer.run()
-        await settle()
+        await driver.settle()
       }
     },
 
