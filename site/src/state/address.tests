@@ -12,6 +12,10 @@ test "a shuffle's address gives a friend the same jukebox" {
   expect other.texts(css(".disc")) == tab.texts(css(".disc"))
 }
 
+test "an address that has both a night and a shuffle opens the night" {
+  expect open_tab("/?night=3&shuffle=12").is_visible("Night 3 · Two for the Road")
+}
+
 test "a broken address opens the first night" {
   tab = open_tab(
     each("/?night=0", "/?night=11", "/?night=two", "/?shuffle=-1", "/?shuffle=99999999999999999999")

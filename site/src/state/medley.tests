@@ -3,7 +3,9 @@ import ../music/score { Bar, medley_bar, phrase, snip }
 import ../music/speaker { Speaker }
 import ../puzzles/set_list { night_count }
 import ../rules/jukebox { Mood }
-import ../steps { SilentSpeaker, lose_the_last_night, open_with_friend, pick, play_out, sunnys_win }
+import ../steps {
+  SilentSpeaker, cut, finish, lose_the_last_night, open_with_friend, pick, play_out, sunnys_win,
+}
 
 with test_tabs, Speaker = SilentSpeaker {}
 
@@ -148,4 +150,44 @@ test "a plan's medley stops when the sound is turned off, or when its game is le
   tab = play_out(sunnys_win)
   tab.click("Show me why")
   expect_cue(tab, each("Turn sound off", "Undo", "Start over", "Shuffle"), [])
+}
+
+// Night 10 before its first cut, with two losing notes. The first one's plan is open.
+fn open_first_of_two_plans() -> BrowserTab {
+  tab = lose_the_last_night()
+  tab.click("Try again")
+  cut(tab, 0, 1)
+  finish(tab)
+  tab.click("Try again")
+  tab.click(css(".notebook li:first-child button"))
+  tab
+}
+
+test "asking again for the plan that's open keeps its pause, and another plan opens playing" {
+  tab = open_first_of_two_plans()
+  tab.click("Next ending")
+  tab.click("Pause medley")
+  tab.click(css(".notebook li:first-child button"))
+  expect tab.is_visible("What if… ending 1 of 4") and tab.is_visible("Play medley")
+  tab.click(css(".notebook li:last-child button"))
+  expect tab.is_visible("Pause medley")
+}
+
+test "asking again for the ending that's playing doesn't break into its medley" {
+  tab = open_first_of_two_plans()
+  wait(4s)
+  (count, hushes) = (heard().size, Speaker.hush.calls.size)
+  tab.click(css(".notebook li:first-child button"))
+  wait(3s)
+  expect Speaker.hush.calls.size == hushes
+  expect heard()[count..] == [medley_bar([-8, 4, 1], :misty, 2)]
+}
+
+test "a game's pause ends with that game, even if it's left from its plan" {
+  tab = play_out(sunnys_win)
+  tab.click("Pause medley")
+  tab.click("Show me why")
+  tab.click("Undo")
+  pick(tab, sunnys_win[1..])
+  expect tab.is_visible("Pause medley") and heard().last() == medley_bar([-6, 8, -1], :sunny, 0)
 }

@@ -68,6 +68,7 @@ test "if the last turn decided it, the game is the only ending" {
   tab = play_out([2, 4, 2])
   tab.click("Show me why")
   expect tab.is_visible("Misty’s plan has 1 ending") and tab.is_disabled("Next ending")
+  expect tab.is_visible("The last turn decided it, so this is the game that was played.")
   expect tab.texts(css(".journey")) == ["Cold Coffee, No Reply, Top Down, back to No Reply: −1"]
 }
 

@@ -113,3 +113,20 @@ test "a loop of exactly zero is heartbroken, and the page says why" {
   expect tab.is_visible("Misty wins") and tab.count(css(".weather.rain")) == 1
   expect tab.texts(css(".average")) == ["The average mood is 0. Zero is nothing to celebrate."]
 }
+
+test "a slip late in a long game is named, with the records that didn't count and both ways to win" {
+  tab = open_with_friend()
+  tab.visit("/?night=2")
+  tab.click("Cut Maybe → Rain Again")
+  tab.click("Cut nothing")
+  for title in ["Maybe", "Payday", "Rain Again", "Porch Light", "Rain Again"] {
+    tab.click(css(".strip", showing: title))
+  }
+
+  expect tab.texts(css(".average"))
+    == ["The average mood is −0.50. The 3 records before the loop didn’t count."]
+  expect tab.is_visible("Turn 6: Sunny picked Porch Light.")
+  expect tab.texts(css(".deed")).last() == "Misty had to go back to Rain Again"
+  tab.click("What would have won?")
+  expect tab.is_visible("The way to win was to pick Monday or pick Maybe.")
+}
