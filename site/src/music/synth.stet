@@ -32,6 +32,10 @@ const release_seconds = 0.4
 const fade_seconds = 0.28
 const overtone_level = 0.3
 
+// A browser's fade only ever nears its target, by about two thirds in each time constant. After
+// seven, less than a thousandth is left, so the source can then stop without a click.
+fn time_constant(seconds_to_silence: F64) -> F64 { seconds_to_silence / 7.0 }
+
 pub type Synth { context: BaseAudioContext, noise: AudioBuffer, mix: GainNode }
 
 // The mix is heard both directly and through a room's echo, and a compressor tames its peaks.
@@ -60,7 +64,7 @@ pub fn Channel.is_unused(self) -> Bool { @bookings.is_empty() }
 
 // Notes that have begun fade out and then stop, and the rest never begin.
 pub fn Channel.close(self, now: F64) {
-  @volume.gain.set_target_at_time(0, now, fade_seconds / 7.0)
+  @volume.gain.set_target_at_time(0, now, time_constant(fade_seconds))
   for booking in @bookings {
     stop = if booking.start > now { now } else { now + fade_seconds }
     booking.source.stop(min(stop, booking.stop))
@@ -93,7 +97,7 @@ fn Synth.envelope(self, patch: Patch, start: F64, end: F64) -> GainNode {
   volume.gain.set_value_at_time(0, start)
   volume.gain.linear_ramp_to_value_at_time(patch.level, start + patch.attack)
   volume.gain.set_target_at_time(0, start + patch.attack, patch.decay)
-  volume.gain.set_target_at_time(0, end, min(patch.decay, release_seconds / 7.0))
+  volume.gain.set_target_at_time(0, end, min(patch.decay, time_constant(release_seconds)))
   volume
 }
 

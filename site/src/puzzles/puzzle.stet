@@ -6,7 +6,7 @@ import ./rack { Rack }
 // A jukebox with a place for each record, set up for Sunny to cut first.
 pub data Puzzle { rack: Rack, jukebox: Jukebox }
 
-pub fn Puzzle.opening(self, opener: Patron) -> Game {
+pub fn Puzzle.starting_position(self, opener: Patron) -> Game {
   Game(if opener == :sunny { @jukebox } else { @jukebox.flipped() }, opener)
 }
 
@@ -20,13 +20,13 @@ pub fn Puzzle.is_fair(self) -> Bool {
 
 pub spec fn is_won_only_by_cutting(puzzle: Puzzle) -> Bool {
   every opener: Patron {
-    can_force_win(puzzle.opening(opener), opener)
-      and not can_force_win(puzzle.opening(opener).after(:pass), opener)
+    can_force_win(puzzle.starting_position(opener), opener)
+      and not can_force_win(puzzle.starting_position(opener).after(:pass), opener)
   }
 }
 
 fn Puzzle.needs_a_cut(self, opener: Patron) -> Bool {
-  game = @opening(opener)
+  game = @starting_position(opener)
   favorite(game.after(:pass)) != opener and favorite(game) == opener
 }
 

@@ -31,7 +31,7 @@ test "every shuffle is playable" (number: ShuffleNumber) { expect_playable(deal(
 test "a new shuffle has one or two winning cuts from either side, and none at the start" {
   puzzle = deal(skip_easy_numbers(each(1..=50)))
   for opener in Patron.all {
-    cuts = winning_moves(puzzle.opening(opener))
+    cuts = winning_moves(puzzle.starting_position(opener))
     expect cuts.size is 1 | 2
     expect cuts.all(move => move is :cut(arrow) and arrow.from != 0)
   }
@@ -69,16 +69,20 @@ fn spelled_out(number: ShuffleNumber) -> Text {
 // These answers came from a separate program, which was written to search for good nights.
 test "each night has just these winning cuts, from either side" {
   opener = each(Patron.sunny, Patron.misty)
-  expect List.filled_by(night_count, i => winning_moves(night(i + 1).puzzle.opening(opener))) == [
-    [cut(0, 1), cut(1, 0)],
-    [cut(1, 2)],
-    [cut(2, 0), cut(5, 2)],
-    [cut(3, 5)],
-    [cut(2, 3)],
-    [cut(7, 9), cut(8, 9)],
-    [cut(3, 0)],
-    [cut(2, 1)],
-    [cut(2, 3), cut(3, 6)],
-    [cut(4, 3)],
-  ]
+  expect List.filled_by(
+    night_count,
+    i => winning_moves(night(i + 1).puzzle.starting_position(opener)),
+  )
+    == [
+      [cut(0, 1), cut(1, 0)],
+      [cut(1, 2)],
+      [cut(2, 0), cut(5, 2)],
+      [cut(3, 5)],
+      [cut(2, 3)],
+      [cut(7, 9), cut(8, 9)],
+      [cut(3, 0)],
+      [cut(2, 1)],
+      [cut(2, 3), cut(3, 6)],
+      [cut(4, 3)],
+    ]
 }

@@ -19,7 +19,7 @@ const two_way_chance = 0.2
 
 pub fn deal(number: ShuffleNumber) -> Puzzle {
   claim is_won_only_by_cutting(result)
-  claim takes_some_finding(result.opening(:sunny))
+  claim takes_some_finding(result.starting_position(:sunny))
 
   var rng = random.new(number)
   rack = racks[rng.below(racks.size)]
@@ -41,7 +41,7 @@ pub fn skip_easy_numbers(from: ShuffleNumber) -> ShuffleNumber {
 }
 
 pub spec fn is_subtle_for_both(number: ShuffleNumber) -> Bool {
-  every opener: Patron { takes_some_finding(deal(number).opening(opener)) }
+  every opener: Patron { takes_some_finding(deal(number).starting_position(opener)) }
 }
 
 // At most two moves win, and neither cuts an arrow from the first record.
@@ -54,7 +54,7 @@ spec fn takes_some_finding(game: Game) -> Bool {
 
 // A puzzle is too easy if many cuts win, or if one of them just closes a way out of the start.
 fn is_subtle(puzzle: Puzzle, opener: Patron) -> Bool {
-  cuts = winning_moves(puzzle.opening(opener))
+  cuts = winning_moves(puzzle.starting_position(opener))
   cuts.size <= 2 and cuts.all(cut => cut.arrow()?.from != first_record)
 }
 

@@ -12,11 +12,11 @@ test "the forecast allows for the cut that's still to come" {
 }
 
 // Every way for a patron to settle on one exit for each of their records.
-fn plans(jukebox: Jukebox, patron: Patron) -> List<List<Int>> {
+fn strategies(jukebox: Jukebox, patron: Patron) -> List<List<Int>> {
   var found: List<List<Int>> = [[]]
   for record in jukebox.records {
     exits = if record.picker == patron { record.exits[..] } else { record.exits[..1] }
-    found = found.flat_map(plan => exits.map(exit => plan + [exit]))
+    found = found.flat_map(strategy => exits.map(exit => strategy + [exit]))
   }
 
   found
@@ -37,8 +37,8 @@ fn long_run_mood(jukebox: Jukebox, sunny: [Int], misty: [Int]) -> Int {
 // Ehrenfeucht and Mycielski showed in 1979 that these two games always have the same winner.
 test "the first loop has the same winner as playing forever" (seed: Int) {
   jukebox = tangle(seed)
-  sunny_wins = plans(jukebox, :sunny).any(sunny => {
-    plans(jukebox, :misty).all(misty => long_run_mood(jukebox, sunny, misty) > 0)
+  sunny_wins = strategies(jukebox, :sunny).any(sunny => {
+    strategies(jukebox, :misty).all(misty => long_run_mood(jukebox, sunny, misty) > 0)
   })
 
   expect (favorite(Game(jukebox, :sunny).after(:pass).after(:pass)) == :sunny) == sunny_wins

@@ -2,10 +2,10 @@
 import ./forecast { can_force_win, favorite }
 import ./game { Game, Move }
 
-pub data Note { opening: Move, can_win: Bool }
+pub data OpeningNote { opening: Move, can_win: Bool }
 
 // A note is worked out from the jukebox that it's shown on, and never saved, so it can't be stale.
-pub fn notes_on(start: Game, tried: [Move]) -> List<Note> {
+pub fn notes_on(start: Game, tried: [Move]) -> List<OpeningNote> {
   // Every note is true, and is about a legal opening that was tried.
   claim every note in result {
     tried.has(note.opening)
@@ -23,6 +23,6 @@ pub fn notes_on(start: Game, tried: [Move]) -> List<Note> {
   claim result.all_distinct(note => note.opening)
 
   start.moves().filter(opening => tried.has(opening)).map(opening => {
-    Note { opening, can_win: favorite(start.after(opening)) == start.mover() }
+    OpeningNote { opening, can_win: favorite(start.after(opening)) == start.mover() }
   })
 }

@@ -20,7 +20,7 @@ test "the winner cuts if that saves an ending, and otherwise passes" {
 }
 
 test "on the last night, a pass is answered in four endings" {
-  plan = Plan.simplest(night(10).puzzle.opening(:sunny).after(:pass))
+  plan = Plan.simplest(night(10).puzzle.starting_position(:sunny).after(:pass))
   expect plan.winners_cut() == cut(0, 1)
   expect plan.endings().map(ending => ending.played) == [[0, 3, 1, 4], [0, 2], [0, 3, 1], [0, 3, 4]]
   expect plan.endings().map(ending => ending.total()) == [-3, -4, -4, -7]

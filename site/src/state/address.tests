@@ -55,15 +55,15 @@ test "however a game was begun, its address gives that jukebox in any browser" {
 
   jukebox = css(".billing, .disc, .seat[aria-pressed=true]")
   friend = open_tab("/", browser: "phone")
-  for last_played in [side, other_side] {
+  for remembered in [side, other_side] {
     friend.visit("/")
-    friend.click("Play as {last_played}")
+    friend.click("Play as {remembered}")
     friend.visit(tab.address())
     expect friend.texts(jukebox) == tab.texts(jukebox)
   }
 }
 
-test "an address with no side, or a broken one, opens from the side that was last played" {
+test "an address with no side, or a broken one, opens from your remembered side" {
   tab = open_tab("/")
   tab.click("Play as Misty")
   tab.visit(each("/?shuffle=2", "/?shuffle=2&side=rainy"))

@@ -6,11 +6,11 @@ import ../steps {
 
 with test_tabs, Speaker = SilentSpeaker {}
 
-fn first_night_note(tab: BrowserTab) -> Text {
+fn first_night_caption(tab: BrowserTab) -> Text {
   tab.click("Set list")
-  note = tab.texts(css(".night small"))[0]
+  caption = tab.texts(css(".night small"))[0]
   tab.click("Close")
-  note
+  caption
 }
 
 test "an unaided win at full strength earns gold, for that side only" {
@@ -19,9 +19,9 @@ test "an unaided win at full strength earns gold, for that side only" {
   expect tab.is_visible("A gold record!")
   tab.visit("/")
   expect tab.is_visible("Night 2 · Happy Hour")
-  expect first_night_note(tab) == "5 records · won gold"
+  expect first_night_caption(tab) == "5 records · won gold"
   tab.click("Play as Misty")
-  expect first_night_note(tab) == "5 records"
+  expect first_night_caption(tab) == "5 records"
 }
 
 test "a hint, an undo or a weaker opponent makes it silver" {
@@ -41,7 +41,7 @@ test "a hint, an undo or a weaker opponent makes it silver" {
   }
 
   beat_the_house(tab)
-  expect first_night_note(tab) == "5 records · won silver"
+  expect first_night_caption(tab) == "5 records · won silver"
 }
 
 test "silver can be bettered, and gold is never lost" {
@@ -52,12 +52,12 @@ test "silver can be bettered, and gold is never lost" {
     tab.click("Start over")
   }
 
-  expect first_night_note(tab) == "5 records · won gold"
+  expect first_night_caption(tab) == "5 records · won gold"
 }
 
 test "a game with a friend earns nothing, but leads on to the next night" {
   tab = play_out(sunnys_win)
-  expect first_night_note(tab) == "5 records"
+  expect first_night_caption(tab) == "5 records"
   tab.click("Next night")
   expect tab.is_visible("Night 2 · Happy Hour")
 }
@@ -83,7 +83,7 @@ test "two tabs that are open at once both keep their awards" {
   later = open_tab("/")
   for side in ["Sunny", "Misty"] {
     later.click("Play as {side}")
-    expect first_night_note(later) == "5 records · won gold"
+    expect first_night_caption(later) == "5 records · won gold"
   }
 }
 

@@ -7,7 +7,7 @@ import ../rules/forecast { winning_moves }
 import ../rules/game { Game, Move }
 import ../rules/history { History }
 import ../rules/jukebox { Patron }
-import ../rules/notes { Note, notes_on }
+import ../rules/notes { OpeningNote, notes_on }
 import ../rules/opponent { keeps_any_win, repeats_needlessly }
 import ../rules/replies { Replies }
 import ../rules/review { Review }
@@ -26,7 +26,7 @@ const pause_after_phrase = 100ms
 pub var seats = Seats { ..saved.seats, side: address.linked_side() else saved.seats.side }
 pub var selection = first_selection()
 pub var puzzle = @selection.puzzle()
-pub var history = History(@puzzle.opening(@seats.side))
+pub var history = History(@puzzle.starting_position(@seats.side))
 var is_hinting = false
 var had_help = false
 
@@ -54,13 +54,16 @@ fn advised_moves() -> List<Move> {
 }
 
 // Notes show only before the first cut of a game against the page.
-pub live notes: List<Note> = if @history.moves.is_empty() and @seats.rival != :friend {
+pub live notes: List<OpeningNote> = if @history.moves.is_empty() and @seats.rival != :friend {
   notes_on(@game, tried.openings(@selection, @seats.side))
 } else {
   []
 }
 
-pub fn note_on(opening: Move) -> Note? { @notes.first_where(note => note.opening == opening) }
+pub fn note_on(opening: Move) -> OpeningNote? {
+  @notes.first_where(note => note.opening == opening)
+}
+
 pub fn forget_notes() { tried.forget(@selection, @seats.side) }
 
 // What this game's reply is remembered under. It's none before the opening, and against a friend.
@@ -187,7 +190,7 @@ pub fn rewind(turn: Int) {
 
 pub fn start_over() {
   what_if.close()
-  @history = History(@puzzle.opening(@seats.side))
+  @history = History(@puzzle.starting_position(@seats.side))
   @had_help = false
   @is_hinting = false
   address.show(@selection, @seats.side)

@@ -1,12 +1,12 @@
 // A note's mark differs in shape as well as in color: a tick in a circle, or a cross in a square.
-import ../rules/notes { Note }
+import ../rules/notes { OpeningNote }
 
-pub fn worth(note: Note) -> Str {
+pub fn worth(note: OpeningNote) -> Str {
   if note.can_win { "can win" } else { "loses" }
 }
 
 // This goes inside an <svg>, and is about 30 across.
-pub view Mark(note: Note) {
+pub view Mark(note: OpeningNote) {
   <g class="mark" class.winning={note.can_win}>
     if note.can_win {
       <circle r="15"/>
@@ -18,7 +18,7 @@ pub view Mark(note: Note) {
   </g>
 }
 
-pub view CaptionedMark(note: Note) {
+pub view CaptionedMark(note: OpeningNote) {
   <strong class="worth" class.winning={note.can_win}>
     <svg viewBox="-16 -16 32 32" aria-hidden="true"><Mark note={note}/></svg>
     {worth(note)}

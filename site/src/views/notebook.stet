@@ -1,12 +1,12 @@
 // The list of the openings that have been tried.
 import ../rules/game { Game }
-import ../rules/notes { Note }
+import ../rules/notes { OpeningNote }
 import ../state/play
 import ./endings { ShowMeWhy }
 import ./mark { CaptionedMark }
 import ./words { route }
 
-pub view Notebook(start: Game, notes: [Note]) {
+pub view Notebook(start: Game, notes: [OpeningNote]) {
   <section class="notebook panel" aria-label="Cuts I’ve tried">
     <header>
       <h2>"Cuts I’ve tried"</h2>
@@ -19,7 +19,7 @@ pub view Notebook(start: Game, notes: [Note]) {
   </section>
 }
 
-view Entry(start: Game, note: Note) {
+view Entry(start: Game, note: OpeningNote) {
   live name = if note.opening.arrow() is some(arrow) { route(start, arrow) } else { "Cut nothing" }
   live number = start.moves().find(note.opening) else panic("a note is about a legal opening")
 

@@ -249,7 +249,7 @@ test "noted openings carry marks that differ in shape and are read out, until th
 test "with every opening of the last night tried, the last note's plan opens in view" {
   set_time_limit(120s)
   tab = open_tab("/?night=10")
-  for opening in night(10).puzzle.opening(:sunny).moves() {
+  for opening in night(10).puzzle.starting_position(:sunny).moves() {
     saved = json.encode(Attempt { selection: :night(10), side: :sunny, opening })
     tab.store_file("tried/{saved}", saved.bytes)
   }
