@@ -2,6 +2,7 @@
 import ../rules/game { Game }
 import ../rules/plan { Plan }
 import ../state/what_if
+import ./press { Press }
 import ./words { journey, route, signed, titles }
 
 pub view Endings(plan: Plan) {
@@ -28,7 +29,8 @@ fn gist(plan: Plan) -> Text {
   "{winner} cuts {cut}, and then wins, whatever {loser} picks."
 }
 
-// On a phone the board is out of sight from here, so a press brings it back. An arrow key doesn't.
+// On a phone the board is out of sight from here, so a click brings it back. An arrow key doesn't,
+// and nor does the end of a double click on Show me why.
 view Ending(place: Int, ending: Game) {
   <label class="ending">
     <input
@@ -36,7 +38,7 @@ view Ending(place: Int, ending: Game) {
       name="ending"
       checked={what_if.chosen == place}
       on.change={what_if.choose(place)}
-      on.click={if event.click_count == 1 { Window.scroll_into_view("jukebox") }}
+      on.click={if Press.of(event) == :first_click { Window.scroll_into_view("jukebox") }}
     />
     <span>
       <span class="journey">{journey(ending)}": "<strong>{signed(ending.total())}</strong></span>

@@ -6,11 +6,9 @@ import ../state/medley
 import ../state/play
 import ../state/what_if
 import ./mark { CaptionedMark, worth }
+import ./press { Press }
 import ./trophy { Trophy }
 import ./words { signed, title, tone }
-
-// These buttons replace each other, so the second half of a double click would press a new one.
-fn is_first_click(event: PointerEvent) -> Bool { event.click_count <= 1 }
 
 pub view Tray() {
   <div class="tray" tabindex="-1">
@@ -21,14 +19,14 @@ pub view Tray() {
       <Encore/>
     } else if game.is_cutting() {
       note = play.note_on(:pass)
-      <button
+      <TrayButton
         aria-label={note.map(tried => "Cut nothing, tried: {worth(tried)}")}
         disabled={not play.is_persons_turn}
-        on.click={if is_first_click(event) { play.make(:pass) }}
+        on.press={play.make(:pass)}
       >
         "Cut nothing"
         if note is some(tried) { <CaptionedMark note={tried}/> }
-      </button>
+      </TrayButton>
     } else {
       for arrow in game.jukebox.arrows_from(game.current()) key (arrow.from, arrow.to) {
         <TitleStrip game={game} arrow={arrow}/>
@@ -37,14 +35,21 @@ pub view Tray() {
   </div>
 }
 
+// These buttons replace each other, so the second half of a double click would press a new one.
+view TrayButton(children: view(), on.press: Press, ...button) {
+  <button ... on.click={if Press.of(event) != :later_click { on.press(Press.of(event)) }}>
+    children()
+  </button>
+}
+
 view TitleStrip(game: Game, arrow: Arrow) {
   live record = game.jukebox.records[arrow.to]
   live next = game.after(:follow(arrow))
 
-  <button
+  <TrayButton
     class="plain strip {tone(@record.mood)}"
     disabled={not play.is_persons_turn}
-    on.click={if is_first_click(event) { play.make(:follow(arrow)) }}
+    on.press={play.make(:follow(arrow))}
   >
     <strong>"{title(game, arrow.to)} {signed(@record.mood)}"</strong>
     <small>
@@ -54,13 +59,13 @@ view TitleStrip(game: Game, arrow: Arrow) {
         "{@record.picker.title} picks next"
       }
     </small>
-  </button>
+  </TrayButton>
 }
 
 view Stepper() {
   // Moving the focus would scroll a phone away from the board, so that's only done for a key.
-  fn go_back(event: PointerEvent) {
-    if event.click_count == 0 {
+  fn go_back(press: Press) {
+    if press == :by_key {
       what_if.close_and_refocus()
     } else {
       what_if.close()
@@ -78,12 +83,11 @@ view Stepper() {
     <Step label="Previous ending" places={-1}/>
     <Step label="Next ending" places={1}/>
     <PauseButton/>
-    <button class="primary" on.click={if is_first_click(event) { go_back(event) }}>
-      "Back to my game"
-    </button>
+    <TrayButton class="primary" on.press={go_back(value)}>"Back to my game"</TrayButton>
   </div>
 }
 
+// This stays where it is, so each click of a double click takes a step.
 view Step(label: Str, places: Int) {
   <button
     class="icon"
@@ -96,12 +100,12 @@ view Step(label: Str, places: Int) {
 }
 
 view PauseButton() {
-  <button on.click={if is_first_click(event) { medley.toggle() }}>
+  <TrayButton on.press={medley.toggle()}>
     <Icon name={if medley.is_playing { icons.pause } else { icons.play }}/>
     <span class="caption">
       if medley.is_playing { "Pause medley" } else { "Play medley" }
     </span>
-  </button>
+  </TrayButton>
 }
 
 view Encore() {
@@ -112,16 +116,10 @@ view Encore() {
   }
   <PauseButton/>
   if not @can_move_on {
-    <button class="primary" on.click={if is_first_click(event) { play.start_over() }}>
-      "Try again"
-    </button>
+    <TrayButton class="primary" on.press={play.start_over()}>"Try again"</TrayButton>
   } else if play.selection.next_night() is some(next) {
-    <button class="primary" on.click={if is_first_click(event) { play.select(next) }}>
-      "Next night"
-    </button>
+    <TrayButton class="primary" on.press={play.select(next)}>"Next night"</TrayButton>
   } else {
-    <button class="primary" on.click={if is_first_click(event) { play.select_at_random() }}>
-      "Deal a new jukebox"
-    </button>
+    <TrayButton class="primary" on.press={play.select_at_random()}>"Deal a new jukebox"</TrayButton>
   }
 }
