@@ -11,25 +11,21 @@ pub table Strength | careless_percent: Int {
   full             | 0
 }
 
+// The brief's rule: at full strength, the opponent chooses a winning arrow whenever its position
+// has one. That includes its cut, so it never lets a won game go.
+pub spec fn keeps_any_win(position: Game, chosen: Move) -> Bool {
+  position.allows(chosen) and every move in position.moves() {
+    if can_force_win(position.after(move), position.mover()) {
+      can_force_win(position.after(chosen), position.mover())
+    }
+  }
+}
+
 // Only its cut has earlier replies to vary from.
 pub fn choose(game: Game, strength: Strength, edit rng: Rng, earlier: Replies = Replies()) -> Move {
   require not game.is_over()
   claim game.allows(result)
-
-  // At full strength, it chooses a winning move whenever there is one. That includes its cut.
-  claim if strength == :full {
-    every move in game.moves() {
-      if can_force_win(game.after(move), game.mover()) {
-        can_force_win(game.after(result), game.mover())
-      }
-    }
-  }
-
-  // So it never lets a won game go.
-  claim if strength == :full and can_force_win(game, game.mover()) {
-    can_force_win(game.after(result), game.mover())
-  }
-
+  claim if strength == :full { keeps_any_win(game, result) }
   claim not repeats_needlessly(game, strength, earlier, result)
 
   // With no win to be had, it plays on if it can, and leaves its rival as many ways to slip as any
@@ -49,7 +45,15 @@ pub fn choose(game: Game, strength: Strength, edit rng: Rng, earlier: Replies = 
     best_moves(game, strength, earlier)
   }
 
-  choices[rng.below(choices.size)]
+  chosen = choices[rng.below(choices.size)]
+  prove if strength == :full and not can_force_win(game, game.mover()) {
+    every move in game.moves() {
+      earlier.round.has(move)
+        or traps(game.after(move), game.mover()) <= traps(game.after(chosen), game.mover())
+    }
+  }
+
+  chosen
 }
 
 // Whether this reply is a repeat, though there was a newer one that this strength could have given.
@@ -64,12 +68,6 @@ pub spec fn repeats_needlessly(
       or (earlier.round.last() == reply and other != reply)
     is_newer and (strength != :full or keeps_any_win(game, other))
   }
-}
-
-pub spec fn keeps_any_win(position: Game, move: Move) -> Bool {
-  mover = position.mover()
-  position.allows(move)
-    and (can_force_win(position.after(move), mover) or not can_force_win(position, mover))
 }
 
 // How many of the replies to a move would give the patron who made it a forced win.
