@@ -6,7 +6,7 @@ import ./state/awards
 import ./state/keys
 import ./state/memory
 import ./state/play
-import ./state/saved
+import ./state/seats
 import ./state/sound
 import ./state/tried
 import ./state/what_if
@@ -32,9 +32,9 @@ claim before awards.hang(award) {
   play.game.winner() == award.side
     and play.selection is :night(number)
     and award.night == number
-    and award.side == play.seats.side
-    and play.seats.rival != :friend
-    and (award.metal == :silver or play.seats.rival == :full)
+    and award.side == seats.current.side
+    and seats.current.rival != :friend
+    and (award.metal == :silver or seats.current.rival == :full)
 }
 
 // Only a move can earn an award or a note, so looking at a plan can't.
@@ -44,10 +44,10 @@ claim never uses tried.add except [play.advance]
 // A note is only made of the opening of a game against the page that has just finished.
 claim before tried.add(attempt) {
   play.game.is_over()
-    and play.seats.rival != :friend
+    and seats.current.rival != :friend
     and play.history.moves.first() == attempt.opening
     and attempt.selection == play.selection
-    and attempt.side == play.seats.side
+    and attempt.side == seats.current.side
 }
 
 // A reply is only remembered as it's made in a game against the page, and under that game's puzzle,
@@ -57,13 +57,13 @@ claim never uses memory.add except [play.advance]
 claim before memory.add(occasion, reply) {
   play.history.moves == [occasion.opening, reply]
     and occasion.selection == play.selection
-    and occasion.side == play.seats.side
-    and play.seats.rival.strength == occasion.strength
+    and occasion.side == seats.current.side
+    and seats.current.rival.strength == occasion.strength
 }
 
 // Only a choice of side saves a side, and only a choice of opponent saves an opponent.
-claim never uses saved.keep_side except [play.choose_side]
-claim never uses saved.keep_rival except [play.choose_rival]
+claim never uses seats.remember_side except [play.choose_side]
+claim never uses seats.remember_rival except [play.choose_rival]
 
 view Page() {
   <div class="room dark" on.keydown={keys.press(event)}>

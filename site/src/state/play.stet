@@ -14,7 +14,7 @@ import ../rules/review { Review }
 import ./address
 import ./awards { Award, Metal }
 import ./memory { Occasion }
-import ./saved { Rival, Seats }
+import ./seats { Rival, Seats }
 import ./sound
 import ./tried
 import ./what_if
@@ -22,11 +22,9 @@ import ./what_if
 const least_thinking_time = 1800ms
 const pause_after_phrase = 100ms
 
-// A game keeps its own copy of the seats, so that a change in another tab can't disturb it.
-pub var seats = Seats { ..saved.seats, side: address.linked_side() else saved.seats.side }
 pub var selection = first_selection()
 pub var puzzle = @selection.puzzle()
-pub var history = History(@puzzle.starting_position(@seats.side))
+pub var history = History(@puzzle.starting_position(seats.side))
 var is_hinting = false
 var had_help = false
 
@@ -35,10 +33,8 @@ pub live game = @history.game()
 // While a plan is open, the jukebox shows its chosen ending in place of the game.
 pub live shown_game = what_if.ending else @game
 
-// The patrons whom a person plays.
-live people: List<Patron> = if @seats.rival == :friend { Patron.all } else { [@seats.side] }
-pub live is_persons_turn = not @game.is_over() and @people.has(@game.mover())
-pub live can_undo = @history.last_choice_by(@people) is not none
+pub live is_persons_turn = not @game.is_over() and seats.people.has(@game.mover())
+pub live can_undo = @history.last_choice_by(seats.people) is not none
 
 // A board with no move on it isn't a new game if help counts against it.
 pub live can_start_over = not @history.moves.is_empty() or @had_help
@@ -54,8 +50,8 @@ fn advised_moves() -> List<Move> {
 }
 
 // Notes show only before the first cut of a game against the page.
-pub live notes: List<OpeningNote> = if @history.moves.is_empty() and @seats.rival != :friend {
-  notes_on(@game, tried.openings(@selection, @seats.side))
+pub live notes: List<OpeningNote> = if @history.moves.is_empty() and seats.is_against_page {
+  notes_on(@game, tried.openings(@selection, seats.side))
 } else {
   []
 }
@@ -64,14 +60,14 @@ pub fn note_on(opening: Move) -> OpeningNote? {
   @notes.first_where(note => note.opening == opening)
 }
 
-pub fn forget_notes() { tried.forget(@selection, @seats.side) }
+pub fn forget_notes() { tried.forget(@selection, seats.side) }
 
 // What this game's reply is remembered under. It's none before the opening, and against a friend.
 fn occasion() -> Occasion? {
   Occasion {
     selection: @selection,
-    side: @seats.side,
-    strength: try @seats.rival.strength,
+    side: seats.side,
+    strength: try seats.strength,
     opening: try @history.moves.first(),
   }
 }
@@ -91,13 +87,13 @@ pub live last_time: Move? = if @game.is_cutting() {
 // Beating the page earns silver, or gold if it was at full strength and there was no hint or undo.
 pub fn award() -> Award? {
   :night(night) = @selection else return none
-  if @seats.rival == :friend or @game.winner() != @seats.side { return none }
-  metal: Metal = if @seats.rival == :full and not @had_help { :gold } else { :silver }
-  Award { night, side: @seats.side, metal }
+  if not seats.is_against_page or @game.winner() != seats.side { return none }
+  metal: Metal = if seats.strength == :full and not @had_help { :gold } else { :silver }
+  Award { night, side: seats.side, metal }
 }
 
 fn first_selection() -> Selection {
-  address.linked_selection() else :night(awards.first_night_to_win(@seats.side))
+  address.linked_selection() else :night(awards.first_night_to_win(seats.side))
 }
 
 pub fn can_make(move: Move) -> Bool {
@@ -110,14 +106,12 @@ pub fn make(move: Move) {
 
 fn advance(move: Move) {
   // However a move is made for the full-strength opponent, it keeps a win if there is one.
-  proved require if @seats.rival == :full and @game.mover() != @seats.side {
+  proved require if seats.strength == :full and @game.mover() != seats.side {
     keeps_any_win(@game, move)
   }
 
   // However a reply is made for the opponent, it's no needless repeat of those that are remembered.
-  proved require if @game.is_cutting()
-      and @game.mover() != @seats.side
-      and occasion() is some(now) {
+  proved require if @game.is_cutting() and @game.mover() != seats.side and occasion() is some(now) {
     not repeats_needlessly(@game, now.strength, memory.replies(now), move)
   }
 
@@ -125,15 +119,11 @@ fn advance(move: Move) {
   @is_hinting = false
 
   // A bare address is left alone until the game begins, so that it can be bookmarked.
-  if @history.moves.size == 1 { address.show(@selection, @seats.side) }
+  if @history.moves.size == 1 { address.show(@selection, seats.side) }
   if @history.moves is [_, reply] and occasion() is some(now) { memory.add(now, reply) }
   if award() is some(won) { awards.hang(won) }
-  if @game.is_over() and @seats.rival != :friend {
-    tried.add(tried.Attempt {
-      selection: @selection,
-      side: @seats.side,
-      opening: @history.moves[0],
-    })
+  if @game.is_over() and seats.is_against_page {
+    tried.add(tried.Attempt { selection: @selection, side: seats.side, opening: @history.moves[0] })
   }
 
   if not @game.is_cutting() and not @game.is_over() {
@@ -152,7 +142,7 @@ task answer {
   restart on @history
 
   await sleep(thinking_time())
-  strength = @seats.rival.strength else panic("the page never moves for a friend")
+  strength = seats.strength else panic("the page never moves for a friend")
   var rng = random.new(Random.below(Int.max_value()))
   advance(opponent.choose(@game, strength, edit rng, earlier: earlier_replies()))
 }
@@ -177,7 +167,7 @@ pub fn show_hint() {
 }
 
 pub fn undo() {
-  if @history.last_choice_by(@people) is some(turn) { rewind(turn) }
+  if @history.last_choice_by(seats.people) is some(turn) { rewind(turn) }
 }
 
 pub fn rewind(turn: Int) {
@@ -190,27 +180,27 @@ pub fn rewind(turn: Int) {
 
 pub fn start_over() {
   what_if.close()
-  @history = History(@puzzle.starting_position(@seats.side))
+  @history = History(@puzzle.starting_position(seats.side))
   @had_help = false
   @is_hinting = false
-  address.show(@selection, @seats.side)
+  address.show(@selection, seats.side)
   sound.hush()
 }
 
 pub fn choose_side(side: Patron) {
-  saved.keep_side(side)
-  change_seats(Seats { ..@seats, side })
+  seats.remember_side(side)
+  change_seats(Seats { ..seats.current, side })
 }
 
 pub fn choose_rival(rival: Rival) {
-  saved.keep_rival(rival)
-  change_seats(Seats { ..@seats, rival })
+  seats.remember_rival(rival)
+  change_seats(Seats { ..seats.current, rival })
 }
 
 fn change_seats(chosen: Seats) {
   what_if.close()
-  if chosen == @seats { return }
-  @seats = chosen
+  if chosen == seats.current { return }
+  seats.change(chosen)
   start_over()
 }
 

@@ -1,7 +1,7 @@
 // Choosing a side and an opponent.
 import ../rules/jukebox { Patron }
 import ../state/play
-import ../state/saved { Rival }
+import ../state/seats { Rival }
 import ./faces { Portrait }
 
 table goal(patron: Patron) -> Str {
@@ -16,7 +16,7 @@ pub view Booth() {
     </div>
     <label>
       "Opponent"
-      <select value={play.seats.rival} on.change={play.choose_rival(value)}>
+      <select value={seats.current.rival} on.change={play.choose_rival(value)}>
         for rival in Rival.all { <option value={rival.name}>{rival.label}</option> }
       </select>
     </label>
@@ -25,7 +25,7 @@ pub view Booth() {
 }
 
 view Seat(patron: Patron) {
-  live is_yours = play.seats.side == patron
+  live is_yours = seats.side == patron
 
   <button
     class="plain seat {patron.name}"

@@ -3,11 +3,12 @@ import widgets/dialog
 import ../puzzles/set_list { NightNumber, night, night_count }
 import ../state/awards
 import ../state/play
+import ../state/seats
 import ./trophy { Trophy }
 
 pub view NightPicker(on.close) {
   <dialog.Dialog class="roomy" aria-label="Set list" on.close={on.close()}>
-    <h2>"{play.seats.side.title}’s set list"</h2>
+    <h2>"{seats.side.title}’s set list"</h2>
     <p class="muted">
       "Every night can be won. Beat the house for a silver record, or beat it at full strength "
       "with no hint or undo for a gold one."
@@ -28,7 +29,7 @@ view NightButton(number: NightNumber, on.pick) {
       on.pick()
     }
   >
-    metal = awards.best(number, play.seats.side)
+    metal = awards.best(number, seats.side)
     <Trophy metal={metal}/>
     <span>
       <strong>"{number}. {night(number).title}"</strong>

@@ -4,6 +4,7 @@ import ../rules/game { Game }
 import ../rules/jukebox { Arrow }
 import ../state/medley
 import ../state/play
+import ../state/seats
 import ../state/what_if
 import ./mark { CaptionedMark, worth }
 import ./press { Press }
@@ -109,7 +110,7 @@ view PauseButton() {
 }
 
 view Encore() {
-  live can_move_on = play.seats.rival == :friend or play.game.winner() == play.seats.side
+  live can_move_on = not seats.is_against_page or play.game.winner() == seats.side
 
   if play.award() is some(award) {
     <p class="award"><Trophy metal={award.metal}/>"A {award.metal.name} record!"</p>

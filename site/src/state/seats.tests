@@ -47,31 +47,31 @@ test "after any choices and links in two tabs, a new tab has the latest side and
   set_time_limit(120s)
   var rng = random.new(each(1..=6))
   tabs = [open_tab("/"), open_tab("/")]
-  var remembered = Seats {}, in_tab = [Seats {}, Seats {}]
+  var latest = Seats {}, in_tab = [Seats {}, Seats {}]
   for _ in 0..16 {
     at = rng.below(tabs.size)
-    side = Patron.all[rng.below(Patron.all.size)]
+    patron = Patron.all[rng.below(Patron.all.size)]
     others = Rival.all.filter(rival => rival != in_tab[at].rival)
     match rng.below(3) {
       0 => {
-        tabs[at].click("Play as {side.title}")
-        in_tab[at].side = side
-        remembered.side = side
+        tabs[at].click("Play as {patron.title}")
+        in_tab[at].side = patron
+        latest.side = patron
       }
       1 => {
         rival = others[rng.below(others.size)]
         tabs[at].type("Opponent", rival.label)
         in_tab[at].rival = rival
-        remembered.rival = rival
+        latest.rival = rival
       }
       else => {
-        tabs[at].visit("/?night=2&side={side.name}")
-        in_tab[at] = Seats { side, rival: remembered.rival }
+        tabs[at].visit("/?night=2&side={patron.name}")
+        in_tab[at] = Seats { side: patron, rival: latest.rival }
       }
     }
 
     newcomer = open_tab("/")
-    for (tab, seats) in [(tabs[0], in_tab[0]), (tabs[1], in_tab[1]), (newcomer, remembered)] {
+    for (tab, seats) in [(tabs[0], in_tab[0]), (tabs[1], in_tab[1]), (newcomer, latest)] {
       expect seats_in(tab) == (seats.side.title, seats.rival.name)
     }
 
