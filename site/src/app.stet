@@ -3,12 +3,14 @@ import widgets/tooltips
 import ./music/speaker { Speaker, WebSpeaker }
 import ./rules/history { History }
 import ./state/awards
+import ./state/house  // Nothing calls its task, which starts with the page.
 import ./state/keys
 import ./state/memory
 import ./state/play
 import ./state/seats
 import ./state/sound
 import ./state/tried
+import ./state/turns
 import ./state/what_if
 import ./views/booth { Booth }
 import ./views/cabinet { Cabinet }
@@ -26,7 +28,8 @@ with Speaker = WebSpeaker {}
 claim before Speaker.queue(_) { not sound.is_muted }
 
 // No move gets past the proof that the full-strength opponent keeps its win.
-claim never uses History.play except [play.advance]
+claim never uses History.play except [turns.advance]
+claim never uses turns.advance except [turns.make, house.answer]
 
 claim before awards.hang(award) {
   play.game.winner() == award.side
@@ -38,8 +41,8 @@ claim before awards.hang(award) {
 }
 
 // Only a move can earn an award or a note, so looking at a plan can't.
-claim never uses awards.hang except [play.advance]
-claim never uses tried.add except [play.advance]
+claim never uses awards.hang except [turns.advance]
+claim never uses tried.add except [turns.advance]
 
 // A note is only made of the opening of a game against the page that has just finished.
 claim before tried.add(attempt) {
@@ -52,7 +55,7 @@ claim before tried.add(attempt) {
 
 // A reply is only remembered as it's made in a game against the page, and under that game's puzzle,
 // side, strength and opening.
-claim never uses memory.add except [play.advance]
+claim never uses memory.add except [turns.advance]
 
 claim before memory.add(occasion, reply) {
   play.history.moves == [occasion.opening, reply]
@@ -77,12 +80,12 @@ view Page() {
         } else if play.review is some(review) {
           <Verdict history={play.history} review={review}/>
         }
-        if not play.notes.is_empty() { <Notebook start={play.game} notes={play.notes}/> }
+        if not tried.notes.is_empty() { <Notebook start={play.game} notes={tried.notes}/> }
         <Booth/>
         if play.history.moves.is_empty() {
           <section class="panel"><Primer/></section>
         } else if not what_if.is_open {
-          <Story history={play.history} review={play.review} last_time={play.last_time}/>
+          <Story history={play.history} review={play.review} last_time={memory.last_time}/>
         }
       </aside>
     </main>

@@ -35,7 +35,7 @@ pub live is_against_page = @strength is not none
 // The patrons whom a person plays.
 pub live people: List<Patron> = if @is_against_page { [@side] } else { Patron.all }
 
-pub fn change(chosen: Seats) { @current = chosen }
+internal fn change(chosen: Seats) { @current = chosen }
 
 // Each is saved alone, since a tab's other seat may be from a link, or older than another tab's.
 pub fn remember_side(side: Patron) { @remembered.change(it => it.side = side) }

@@ -3,6 +3,8 @@ import ../rules/game { Game, Move, cut_turns }
 import ../rules/jukebox { Arrow }
 import ../state/medley
 import ../state/play
+import ../state/stage
+import ../state/turns
 import ./faces { Face }
 import ./layout { Point }
 import ./words { signed, title, tone }
@@ -26,9 +28,9 @@ pub view Disc(game: Game, id: Int, center: Point, is_upright: Bool) {
 
   fn press() {
     if play.can_make(@move) {
-      play.make(@move)
+      turns.make(@move)
     } else if not medley.is_playing {
-      play.listen_to(id)
+      stage.listen_to(id)
     }
   }
 

@@ -1,7 +1,7 @@
 // The list of the openings that have been tried.
 import ../rules/game { Game }
 import ../rules/notes { OpeningNote }
-import ../state/play
+import ../state/tried
 import ./endings { ShowMeWhy }
 import ./mark { CaptionedMark }
 import ./words { route }
@@ -10,7 +10,7 @@ pub view Notebook(start: Game, notes: [OpeningNote]) {
   <section class="notebook panel" aria-label="Cuts I’ve tried">
     <header>
       <h2>"Cuts I’ve tried"</h2>
-      <button class="small" on.click={play.forget_notes()}>"Forget these"</button>
+      <button class="small" on.click={tried.forget_these()}>"Forget these"</button>
     </header>
     <p class="tally muted">"{notes.size} of {start.moves().size} openings tried"</p>
     <ul>

@@ -4,7 +4,10 @@ import ../rules/game { Game }
 import ../rules/jukebox { Arrow }
 import ../state/medley
 import ../state/play
+import ../state/prize
 import ../state/seats
+import ../state/tried
+import ../state/turns
 import ../state/what_if
 import ./mark { CaptionedMark, worth }
 import ./press { Press }
@@ -19,14 +22,14 @@ pub view Tray() {
     } else if game.is_over() {
       <Encore/>
     } else if game.is_cutting() {
-      note = play.note_on(:pass)
+      note = tried.note_on(:pass)
       <TrayButton
-        aria-label={note.map(tried => "Cut nothing, tried: {worth(tried)}")}
+        aria-label={note.map(it => "Cut nothing, tried: {worth(it)}")}
         disabled={not play.is_persons_turn}
-        on.press={play.make(:pass)}
+        on.press={turns.make(:pass)}
       >
         "Cut nothing"
-        if note is some(tried) { <CaptionedMark note={tried}/> }
+        if note is some(it) { <CaptionedMark note={it}/> }
       </TrayButton>
     } else {
       for arrow in game.jukebox.arrows_from(game.current()) key (arrow.from, arrow.to) {
@@ -50,7 +53,7 @@ view TitleStrip(game: Game, arrow: Arrow) {
   <TrayButton
     class="plain strip {tone(@record.mood)}"
     disabled={not play.is_persons_turn}
-    on.press={play.make(:follow(arrow))}
+    on.press={turns.make(:follow(arrow))}
   >
     <strong>"{title(game, arrow.to)} {signed(@record.mood)}"</strong>
     <small>
@@ -112,7 +115,7 @@ view PauseButton() {
 view Encore() {
   live can_move_on = not seats.is_against_page or play.game.winner() == seats.side
 
-  if play.award() is some(award) {
+  if prize.earned() is some(award) {
     <p class="award"><Trophy metal={award.metal}/>"A {award.metal.name} record!"</p>
   }
   <PauseButton/>

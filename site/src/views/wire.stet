@@ -3,6 +3,8 @@ import widgets/toasts
 import ../rules/game { Game }
 import ../rules/jukebox { Arrow }
 import ../state/play
+import ../state/tried
+import ../state/turns
 import ../state/what_if
 import ./layout { Pose }
 import ./mark { Mark, worth }
@@ -39,7 +41,7 @@ pub view Wire(game: Game, arrow: Arrow, pose: Pose) {
   live is_deciding = not what_if.is_open
     and play.review is some(review)
     and play.history.moves[review.deciding_turn].arrow() == arrow
-  live note = if @look == :cuttable { play.note_on(:cut(arrow)) } else { none }
+  live note = if @look == :cuttable { tried.note_on(:cut(arrow)) } else { none }
   live label = match @look {
     :cuttable if @note is some(note) => "Cut {route(game, arrow)}, tried: {worth(note)}"
     :cuttable => "Cut {route(game, arrow)}"
@@ -49,8 +51,8 @@ pub view Wire(game: Game, arrow: Arrow, pose: Pose) {
 
   fn press() {
     match @look {
-      :cuttable => play.make(:cut(arrow))
-      :choice => play.make(:follow(arrow))
+      :cuttable => turns.make(:cut(arrow))
+      :choice => turns.make(:follow(arrow))
       :idle if play.can_make(:pass) =>
         toasts.show("That’s the only way out of {title(game, arrow.from)}, so it has to stay.")
       else => {}
