@@ -3,8 +3,8 @@ import widgets/tooltips
 import ./music/speaker { Speaker, WebSpeaker }
 import ./rules/history { History }
 import ./state/awards
+import ./state/commands
 import ./state/house  // Nothing calls its task, which starts with the page.
-import ./state/keys
 import ./state/memory
 import ./state/play
 import ./state/seats
@@ -17,6 +17,7 @@ import ./views/cabinet { Cabinet }
 import ./views/controls { Controls }
 import ./views/endings { Endings }
 import ./views/help { Primer }
+import ./views/keys
 import ./views/masthead { Masthead }
 import ./views/notebook { Notebook }
 import ./views/story { Story }
@@ -65,8 +66,8 @@ claim before memory.add(occasion, reply) {
 }
 
 // Only a choice of side saves a side, and only a choice of opponent saves an opponent.
-claim never uses seats.remember_side except [play.choose_side]
-claim never uses seats.remember_rival except [play.choose_rival]
+claim never uses seats.remember_side except [commands.choose_side]
+claim never uses seats.remember_rival except [commands.choose_rival]
 
 view Page() {
   <div class="room dark" on.keydown={keys.press(event)}>

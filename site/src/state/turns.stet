@@ -1,6 +1,7 @@
 // Every move is made here, whether it's a person's or the page's.
 import ../rules/game { Move }
 import ../rules/opponent { keeps_any_win, repeats_needlessly }
+import ./hints
 import ./memory
 import ./play
 import ./prize
@@ -31,6 +32,7 @@ internal fn advance(move: Move) {
 
 // Each of these modules decides for itself whether the move concerns it.
 fn announce(move: Move) {
+  hints.hide()
   memory.remember_any_reply()
   prize.hang_any_earned()
   tried.note_any_finished_game()

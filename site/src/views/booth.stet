@@ -1,6 +1,6 @@
 // Choosing a side and an opponent.
 import ../rules/jukebox { Patron }
-import ../state/play
+import ../state/commands
 import ../state/seats { Rival }
 import ./faces { Portrait }
 
@@ -16,7 +16,7 @@ pub view Booth() {
     </div>
     <label>
       "Opponent"
-      <select value={seats.current.rival} on.change={play.choose_rival(value)}>
+      <select value={seats.current.rival} on.change={commands.run(:choose_rival(value))}>
         for rival in Rival.all { <option value={rival.name}>{rival.label}</option> }
       </select>
     </label>
@@ -32,7 +32,7 @@ view Seat(patron: Patron) {
     aria-label="Play as {patron.title}"
     aria-describedby="goal-{patron.name}"
     aria-pressed={@is_yours}
-    on.click={play.choose_side(patron)}
+    on.click={commands.run(:choose_side(patron))}
   >
     <span class="who">
       <Portrait patron={patron}/>

@@ -1,5 +1,6 @@
 // The jukebox itself. Its lights take the color of whoever is to move, and at last of the winner.
 import ../rules/game { Game }
+import ../state/hints
 import ../state/medley
 import ../state/play
 import ../state/what_if
@@ -32,6 +33,12 @@ pub view Cabinet() {
   </section>
 }
 
+// A hint's words are over the board, and come before it where both can't be seen at once.
+pub fn scroll_to_hint() {
+  Window.scroll_into_view("board")
+  Window.scroll_into_view("detail")
+}
+
 fn headline(game: Game) -> Text {
   if what_if.is_open {
     return "What if… ending {what_if.chosen + 1} of {what_if.endings.size}"
@@ -49,7 +56,7 @@ fn detail(game: Game) -> Text {
     return "The loop adds up to {signed(game.total())}, so the medley is {winner.ending}."
   }
 
-  if play.hint is some(moves) {
+  if hints.advice is some(moves) {
     if moves.is_empty() {
       return "Nothing wins from here unless {game.mover().rival().title} slips."
     }

@@ -1,7 +1,7 @@
 // How to play, by pointer or by keyboard.
 import widgets/dialog
 import widgets/shortcuts
-import ../state/keys
+import ./keys
 
 pub view Primer(...h2) {
   <h2 ...>"How to play"</h2>
@@ -47,7 +47,7 @@ pub view HelpDialog(on.close) {
     <p class="muted">
       "During a game, you can hear any record that you can’t pick by pressing it."
     </p>
-    <shortcuts.Sheet class="wide-only" commands={keys.commands}/>
+    <shortcuts.Sheet class="wide-only" commands={keys.bindings}/>
     <button on.click={on.close()}>"Close"</button>
   </dialog.Dialog>
 }

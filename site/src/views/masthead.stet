@@ -1,6 +1,6 @@
 // The sign over the jukebox, and the buttons that aren't about the game in hand.
 import icons { Icon }
-import ../state/play
+import ../state/commands
 import ../state/sound
 import ./help { HelpDialog }
 import ./night_picker { NightPicker }
@@ -19,7 +19,7 @@ pub view Masthead() {
       <button class="ghost" aria-label="Set list" on.click={@overlay = :set_list}>
         <Icon name={icons.list_music}/><span class="wide-only">"Set list"</span>
       </button>
-      <button class="ghost" aria-label="Shuffle" on.click={play.select_at_random()}>
+      <button class="ghost" aria-label="Shuffle" on.click={commands.run(:shuffle)}>
         <Icon name={icons.shuffle}/><span class="wide-only">"Shuffle"</span>
       </button>
       <button class="ghost" aria-label="Help" data-tip="Help" on.click={@overlay = :help}>

@@ -2,6 +2,7 @@
 import widgets/dialog
 import ../puzzles/set_list { NightNumber, night, night_count }
 import ../state/awards
+import ../state/commands
 import ../state/play
 import ../state/seats
 import ./trophy { Trophy }
@@ -25,7 +26,7 @@ view NightButton(number: NightNumber, on.pick) {
     class="plain night"
     aria-pressed={play.selection == :night(number)}
     on.click={
-      play.select(:night(number))
+      commands.run(:select(:night(number)))
       on.pick()
     }
   >

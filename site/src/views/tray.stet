@@ -2,6 +2,7 @@
 import icons { Icon }
 import ../rules/game { Game }
 import ../rules/jukebox { Arrow }
+import ../state/commands
 import ../state/medley
 import ../state/play
 import ../state/prize
@@ -120,10 +121,10 @@ view Encore() {
   }
   <PauseButton/>
   if not @can_move_on {
-    <TrayButton class="primary" on.press={play.start_over()}>"Try again"</TrayButton>
+    <TrayButton class="primary" on.press={commands.run(:start_over)}>"Try again"</TrayButton>
   } else if play.selection.next_night() is some(next) {
-    <TrayButton class="primary" on.press={play.select(next)}>"Next night"</TrayButton>
+    <TrayButton class="primary" on.press={commands.run(:select(next))}>"Next night"</TrayButton>
   } else {
-    <TrayButton class="primary" on.press={play.select_at_random()}>"Deal a new jukebox"</TrayButton>
+    <TrayButton class="primary" on.press={commands.run(:shuffle)}>"Deal a new jukebox"</TrayButton>
   }
 }

@@ -3,8 +3,9 @@ import icons { Icon }
 import ../rules/game { Game }
 import ../rules/history { History }
 import ../rules/review { Review, plan_start }
+import ../state/commands
+import ../state/hints
 import ../state/medley
-import ../state/play
 import ./endings { ShowMeWhy }
 import ./words { advice, average, deed, signed, title, tone }
 
@@ -50,14 +51,16 @@ view Blame(history: History, review: Review) {
       "From then on, {loser} had no way out unless {winner} slipped, and {winner} never did."
     }
   </p>
-  if @was_a_slip and play.hint is some(moves) {
+  if @was_a_slip and hints.advice is some(moves) {
     <p class="better">"The way to win was to {advice(history.game(), moves)}."</p>
   }
   <div class="row">
     <ShowMeWhy id="why" start={plan_start(history, review)}/>
-    <button class="small" on.click={play.rewind(@turn)}>"Go back to it"</button>
-    if @was_a_slip and play.hint is none {
-      <button class="small" on.click={play.show_hint()}>"What would have won?"</button>
+    <button class="small" on.click={commands.run(:go_back_to(@turn))}>"Go back to it"</button>
+    if @was_a_slip and hints.advice is none {
+      <button class="small" on.click={commands.run(:what_would_have_won)}>
+        "What would have won?"
+      </button>
     }
   </div>
 }

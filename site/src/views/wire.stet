@@ -2,6 +2,7 @@
 import widgets/toasts
 import ../rules/game { Game }
 import ../rules/jukebox { Arrow }
+import ../state/hints
 import ../state/play
 import ../state/tried
 import ../state/turns
@@ -37,7 +38,7 @@ fn standing(game: Game, arrow: Arrow, is_persons_turn: Bool) -> Standing {
 pub view Wire(game: Game, arrow: Arrow, pose: Pose) {
   live look = standing(game, arrow, play.is_persons_turn)
   live is_advised =
-    not what_if.is_open and play.hint is some(moves) and moves.any(move => move.arrow() == arrow)
+    not what_if.is_open and hints.advice is some(moves) and moves.any(move => move.arrow() == arrow)
   live is_deciding = not what_if.is_open
     and play.review is some(review)
     and play.history.moves[review.deciding_turn].arrow() == arrow

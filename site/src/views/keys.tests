@@ -29,7 +29,7 @@ test "every shortcut acts just once, however long it's held" {
   cut(tab, 0, 1)
   tab.click("Cut nothing")
   pick(tab, [2, 4])
-  expect_repeat_to_do_nothing(tab, commands[each(0..commands.size)].keys)
+  expect_repeat_to_do_nothing(tab, bindings[each(0..bindings.size)].keys)
 }
 
 // The key goes down during the opponent's turn, and repeats during yours.
