@@ -9,9 +9,9 @@ import ./state/memory
 import ./state/play
 import ./state/seats
 import ./state/sound
+import ./state/stage
 import ./state/tried
 import ./state/turns
-import ./state/what_if
 import ./views/booth { Booth }
 import ./views/cabinet { Cabinet }
 import ./views/controls { Controls }
@@ -40,6 +40,11 @@ claim before awards.hang(award) {
     and seats.current.rival != :friend
     and (award.metal == :silver or seats.current.rival == :full)
 }
+
+// Apart from a move, only a command changes the game in hand, so looking at a plan can't.
+claim never uses play.rewind except [commands.run]
+claim never uses play.start_over except [commands.run]
+claim never uses play.count_help except [commands.run]
 
 // Only a move can earn an award or a note, so looking at a plan can't.
 claim never uses awards.hang except [turns.advance]
@@ -73,10 +78,10 @@ view Page() {
   <div class="room dark" on.keydown={keys.press(event)}>
     <Masthead/>
     <main>
-      <Cabinet/>
+      <Cabinet scene={stage.scene}/>
       <aside tabindex="-1">
         <Controls/>
-        if what_if.plan is some(plan) {
+        if stage.plan is some(plan) {
           <Endings plan={plan}/>
         } else if play.review is some(review) {
           <Verdict history={play.history} review={review}/>
@@ -85,7 +90,7 @@ view Page() {
         <Booth/>
         if play.history.moves.is_empty() {
           <section class="panel"><Primer/></section>
-        } else if not what_if.is_open {
+        } else if stage.plan is none {
           <Story history={play.history} review={play.review} last_time={memory.last_time}/>
         }
       </aside>

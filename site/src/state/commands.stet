@@ -5,8 +5,7 @@ import ../rules/jukebox { Patron }
 import ./hints
 import ./play
 import ./seats { Rival, Seats }
-import ./sound
-import ./what_if
+import ./stage
 
 pub type Command =
   | hint
@@ -31,7 +30,7 @@ pub fn can_run(command: Command) -> Bool {
 // A command that can't run does nothing at all. Any other closes an open plan before it acts.
 pub fn run(command: Command) {
   if not can_run(command) { return }
-  what_if.close()
+  stage.close_plan()
   match command {
     :hint | :what_would_have_won => hints.show()
     :undo => rewind(play.turn_to_undo else panic("Undo runs only if there's a turn to undo"))
@@ -85,5 +84,5 @@ fn start_over() {
 
 fn leave_position() {
   hints.hide()
-  sound.hush()
+  stage.reset_sound()
 }

@@ -1,51 +1,33 @@
-// Once a game is over, its loop plays on and on. So does the loop of a plan's chosen ending.
+// Plays the loop of the finished game that's on the stage, on and on.
 import ../music/score
-import ./play
 import ./sound
-import ./what_if
+import ./stage
 
-// A plan has its own pause, so that the game's medley comes back as it was left.
-var is_game_paused = false
-var is_plan_paused = false
 var bar_number: Size = 0
 
-pub live is_playing = if what_if.is_open {
-  not @is_plan_paused
-} else {
-  play.game.is_over() and not @is_game_paused
-}
-
 // The record whose song the medley has reached.
-pub live record: Int? = if @is_playing {
-  records = play.shown_game.final_loop()
+pub live record: Int? = if stage.is_medley_playing {
+  records = stage.scene.game.final_loop()
   records[@bar_number % records.size]
 } else {
   none
 }
 
-task unpause_new_game {
-  restart on play.history
+// A game and a what-if each have their own medley, even if they're the same game.
+live piece = (stage.scene.game, stage.scene.phase)
 
-  @is_game_paused = false
-}
-
-task unpause_new_plan {
-  restart on what_if.plan
-
-  @is_plan_paused = false
-}
-
+// This is apart from `play_on`, since a medley that was paused goes on from the bar that it was in.
 task cue_from_the_top {
-  restart on play.history, what_if.ending
+  restart on @piece
 
   @bar_number = 0
 }
 
 task play_on {
-  run while @is_playing
-  restart on what_if.ending
+  run while stage.is_medley_playing
+  restart on @piece
 
-  game = play.shown_game
+  game = stage.scene.game
   winner = game.winner() else panic("a medley follows a finished game")
   moods = game.final_loop().map(id => game.jukebox.records[id].mood)
   sound.hush()
@@ -62,14 +44,4 @@ task play_on {
     await sleep(due - Clock.monotonic())
     @bar_number += 1
   }
-}
-
-pub fn toggle() {
-  if what_if.is_open {
-    @is_plan_paused = not @is_plan_paused
-  } else {
-    @is_game_paused = not @is_game_paused
-  }
-
-  sound.hush()
 }

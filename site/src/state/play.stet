@@ -7,7 +7,6 @@ import ../rules/review { Review }
 import ./address
 import ./awards
 import ./seats
-import ./what_if
 
 pub var selection = first_selection()
 pub var puzzle = @selection.puzzle()
@@ -18,9 +17,6 @@ pub var had_help = false
 
 pub live game = @history.game()
 
-// While a plan is open, the jukebox shows its chosen ending in place of the game.
-pub live shown_game = what_if.ending else @game
-
 pub live review = Review.of(@history)
 pub live is_persons_turn = not @game.is_over() and seats.people.has(@game.mover())
 pub live turn_to_undo = @history.last_choice_by(seats.people)
@@ -30,10 +26,6 @@ pub live is_new = @history.moves.is_empty() and not @had_help
 
 fn first_selection() -> Selection {
   address.linked_selection() else :night(awards.first_night_to_win(seats.side))
-}
-
-pub fn can_make(move: Move) -> Bool {
-  @is_persons_turn and not what_if.is_open and @game.allows(move)
 }
 
 // Returns false if the rules don't allow the move.

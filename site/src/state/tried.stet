@@ -22,10 +22,6 @@ pub live notes: List<OpeningNote> = if play.history.moves.is_empty() and seats.i
   []
 }
 
-pub fn note_on(opening: Move) -> OpeningNote? {
-  @notes.first_where(note => note.opening == opening)
-}
-
 pub fn note_any_finished_game() {
   if play.game.is_over() and seats.is_against_page {
     add(Attempt { selection: play.selection, side: seats.side, opening: play.history.moves[0] })

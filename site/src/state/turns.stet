@@ -11,7 +11,7 @@ import ./tried
 
 // A person's move is ignored unless the jukebox is offering it.
 pub fn make(move: Move) {
-  if play.can_make(move) { advance(move) }
+  if stage.scene.offers(move) { advance(move) }
 }
 
 internal fn advance(move: Move) {

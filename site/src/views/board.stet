@@ -1,5 +1,6 @@
 // The drawing of the records and their arrows.
 import ../state/play
+import ../state/stage { Scene }
 import ./disc { Disc }
 import ./layout { Layout }
 import ./wire { Wire }
@@ -15,7 +16,7 @@ task follow_window {
   }
 }
 
-pub view Board() {
+pub view Board(scene: Scene) {
   live layout = Layout.of(play.puzzle.rack, @is_upright)
 
   <svg
@@ -29,10 +30,10 @@ pub view Board() {
     uncut = play.puzzle.jukebox
     for arrow in uncut.arrows() key (arrow.from, arrow.to) {
       is_two_way = uncut.records[arrow.to].exits.has(arrow.from)
-      <Wire game={play.shown_game} arrow={arrow} pose={@layout.pose(arrow, is_two_way)}/>
+      <Wire scene={scene} arrow={arrow} pose={@layout.pose(arrow, is_two_way)}/>
     }
     for id, center in @layout.centers key id {
-      <Disc game={play.shown_game} id={id} center={center} is_upright={@is_upright}/>
+      <Disc scene={scene} id={id} center={center} is_upright={@is_upright}/>
     }
   </svg>
 }

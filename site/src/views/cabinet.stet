@@ -1,34 +1,32 @@
 // The jukebox itself. Its lights take the color of whoever is to move, and at last of the winner.
-import ../rules/game { Game }
-import ../state/hints
-import ../state/medley
+import ../rules/game { Game, Move }
 import ../state/play
-import ../state/what_if
+import ../state/stage { Scene }
 import ./board { Board }
 import ./tray { Tray }
 import ./weather { Weather }
 import ./words { advice, journey, signed, title }
 
-pub view Cabinet() {
-  live lit_for = play.shown_game.winner() else play.shown_game.mover()
+pub view Cabinet(scene: Scene) {
+  live lit_for = scene.game.winner() else scene.game.mover()
 
   <section
     id="jukebox"
     class="cabinet {@lit_for.name}"
-    class.what-if={what_if.is_open}
+    class.what-if={scene.phase is :what_if(_, _)}
     aria-label="Jukebox"
   >
     <div class="glass">
       <div class="marquee">
         <p class="billing">{play.selection.title()}</p>
         <div role="status">
-          <h2>{headline(play.shown_game)}</h2>
-          <p id="detail" class="detail">{detail(play.shown_game)}</p>
+          <h2>{headline(scene)}</h2>
+          <p id="detail" class="detail">{detail(scene)}</p>
         </div>
       </div>
-      <Board/>
-      if medley.is_playing { <Weather winner={@lit_for}/> }
-      <Tray/>
+      <Board scene={scene}/>
+      if stage.is_medley_playing { <Weather winner={@lit_for}/> }
+      <Tray scene={scene}/>
     </div>
   </section>
 }
@@ -39,33 +37,36 @@ pub fn scroll_to_hint() {
   Window.scroll_into_view("detail")
 }
 
-fn headline(game: Game) -> Text {
-  if what_if.is_open {
-    return "What if… ending {what_if.chosen + 1} of {what_if.endings.size}"
+fn headline(scene: Scene) -> Text {
+  mover = scene.game.mover().title
+  match scene.phase {
+    :what_if(place, count) => "What if… ending {place + 1} of {count}"
+    :won(winner) => "{winner.title} wins"
+    :cutting | :picking if not scene.is_persons_turn => "{mover} is choosing…"
+    :cutting => "{mover}, cut one arrow"
+    :picking => "{mover}, pick a record"
   }
-
-  if game.winner() is some(winner) { return "{winner.title} wins" }
-  mover = game.mover().title
-  if not play.is_persons_turn { return "{mover} is choosing…" }
-  if game.is_cutting() { "{mover}, cut one arrow" } else { "{mover}, pick a record" }
 }
 
-fn detail(game: Game) -> Text {
-  if what_if.is_open { return "{journey(game)}: {signed(game.total())}" }
-  if game.winner() is some(winner) {
-    return "The loop adds up to {signed(game.total())}, so the medley is {winner.ending}."
-  }
-
-  if hints.advice is some(moves) {
-    if moves.is_empty() {
-      return "Nothing wins from here unless {game.mover().rival().title} slips."
+fn detail(scene: Scene) -> Text {
+  game = scene.game
+  match scene.phase {
+    :what_if(_, _) => "{journey(game)}: {signed(game.total())}"
+    :won(winner) => "The loop adds up to {signed(game.total())}, so the medley is {winner.ending}."
+    :cutting | :picking if scene.advice is some(moves) => hint(game, moves)
+    :cutting if not scene.is_persons_turn => "{game.mover().title} may cut an arrow too."
+    :cutting => {
+      goal = if game.mover() == :sunny { "more than 0" } else { "0 or less" }
+      "Press a bright arrow. You want a loop that adds up to {goal}."
     }
+    :picking => "Now playing: {title(game, game.current())}"
+  }
+}
 
-    return "To win, {advice(game, moves)}."
+fn hint(game: Game, moves: [Move]) -> Text {
+  if moves.is_empty() {
+    return "Nothing wins from here unless {game.mover().rival().title} slips."
   }
 
-  if not game.is_cutting() { return "Now playing: {title(game, game.current())}" }
-  if not play.is_persons_turn { return "{game.mover().title} may cut an arrow too." }
-  goal = if game.mover() == :sunny { "more than 0" } else { "0 or less" }
-  "Press a bright arrow. You want a loop that adds up to {goal}."
+  "To win, {advice(game, moves)}."
 }

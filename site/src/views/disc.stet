@@ -2,8 +2,7 @@
 import ../rules/game { Game, Move, cut_turns }
 import ../rules/jukebox { Arrow }
 import ../state/medley
-import ../state/play
-import ../state/stage
+import ../state/stage { Scene }
 import ../state/turns
 import ./faces { Face }
 import ./layout { Point }
@@ -19,24 +18,21 @@ fn standing(game: Game, id: Int) -> Standing {
   if game.current() == id { :current } else if game.played.has(id) { :played } else { :waiting }
 }
 
-pub view Disc(game: Game, id: Int, center: Point, is_upright: Bool) {
-  live record = game.jukebox.records[id]
-  live move = Move.follow(Arrow { from: game.current(), to: id })
-  live is_choice = play.can_make(@move)
+pub view Disc(scene: Scene, id: Int, center: Point, is_upright: Bool) {
+  live record = scene.game.jukebox.records[id]
+  live move = Move.follow(Arrow { from: scene.game.current(), to: id })
+  live is_choice = scene.offers(@move)
   live description =
-    "{title(game, id)}, mood {signed(@record.mood)}, {@record.picker.title} picks next"
+    "{title(scene.game, id)}, mood {signed(@record.mood)}, {@record.picker.title} picks next"
 
+  // A press asks the stage itself, which may have moved on since `scene` was drawn.
   fn press() {
-    if play.can_make(@move) {
-      turns.make(@move)
-    } else if not medley.is_playing {
-      stage.listen_to(id)
-    }
+    if stage.scene.offers(@move) { turns.make(@move) } else { stage.listen_to(id) }
   }
 
   <g
     id="record-{id}"
-    class="disc {standing(game, id).name}"
+    class="disc {standing(scene.game, id).name}"
     class.sounding={medley.record == id}
     class.choice={@is_choice}
     transform="translate({center.x} {center.y})"
@@ -51,10 +47,12 @@ pub view Disc(game: Game, id: Int, center: Point, is_upright: Bool) {
     <Vinyl/>
     <Face patron={@record.picker}/>
     <text class="song">
-      <textPath href="#title-arc" startOffset="50%">{title(game, id)}</textPath>
+      <textPath href="#title-arc" startOffset="50%">{title(scene.game, id)}</textPath>
     </text>
     <text class="mood {tone(@record.mood)}" y="57">{signed(@record.mood)}</text>
-    if game.played.find(id) is some(place) { <Sticker place={place} is_upright={is_upright}/> }
+    if scene.game.played.find(id) is some(place) {
+      <Sticker place={place} is_upright={is_upright}/>
+    }
   </g>
 }
 

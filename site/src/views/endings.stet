@@ -1,18 +1,18 @@
 // The winner's plan, as a list of its endings.
 import ../rules/game { Game }
 import ../rules/plan { Plan }
-import ../state/what_if
+import ../state/stage
 import ./press { Press }
 import ./words { journey, route, signed, titles }
 
 pub view Endings(plan: Plan) {
   <section class="plan panel {plan.winner.name}" aria-label="The winner’s plan">
     <h2 id="plan-title">
-      "{plan.winner.title}’s plan has {what_if.endings.size.with_noun("ending", "endings")}"
+      "{plan.winner.title}’s plan has {stage.endings.size.with_noun("ending", "endings")}"
     </h2>
     <p class="gist">{gist(plan)}</p>
     <div class="endings" role="radiogroup" aria-label="Endings">
-      for place, ending in what_if.endings key place { <Ending place={place} ending={ending}/> }
+      for place, ending in stage.endings key place { <Ending place={place} ending={ending}/> }
     </div>
   </section>
 }
@@ -36,8 +36,8 @@ view Ending(place: Int, ending: Game) {
     <input
       type="radio"
       name="ending"
-      checked={what_if.chosen == place}
-      on.change={what_if.choose(place)}
+      checked={stage.chosen == place}
+      on.change={stage.choose_ending(place)}
       on.click={if Press.of(event) == :first_click { Window.scroll_into_view("jukebox") }}
     />
     <span>
@@ -53,7 +53,7 @@ pub view ShowMeWhy(id: HtmlName, start: Game, ...button) {
     id={id}
     class="small"
     on.click={
-      what_if.open(start, id)
+      stage.open_plan(start, id)
 
       // Where both can't be seen at once, the board comes first.
       Window.scroll_into_view("plan-title")

@@ -2,7 +2,7 @@
 import widgets/shortcuts { Command }
 import ../state/commands
 import ../state/sound
-import ../state/what_if
+import ../state/stage
 import ./controls { give_hint }
 
 pub type Shortcut = hint | undo | start_over | mute | close_plan
@@ -21,13 +21,13 @@ pub fn press(key: KeyEvent) {
   if key.repeat { return }
 
   // With no plan to close, Escape is left to the browser.
-  offered = bindings.filter(binding => binding.id != :close_plan or what_if.is_open)
+  offered = bindings.filter(binding => binding.id != :close_plan or stage.plan is not none)
   shortcut = @listener.press(key, offered) else return
   match shortcut {
     :hint => give_hint()
     :undo => commands.run(:undo)
     :start_over => commands.run(:start_over)
     :mute => sound.toggle()
-    :close_plan => what_if.close_and_refocus()
+    :close_plan => stage.close_plan_and_refocus()
   }
 }

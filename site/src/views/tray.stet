@@ -1,41 +1,29 @@
 // The jukebox's buttons, which offer whatever can be done now.
 import icons { Icon }
-import ../rules/game { Game }
-import ../rules/jukebox { Arrow }
+import ../rules/jukebox { Arrow, Patron }
 import ../state/commands
-import ../state/medley
 import ../state/play
 import ../state/prize
 import ../state/seats
-import ../state/tried
+import ../state/stage { Scene }
 import ../state/turns
-import ../state/what_if
 import ./mark { CaptionedMark, worth }
 import ./press { Press }
 import ./trophy { Trophy }
 import ./words { signed, title, tone }
 
-pub view Tray() {
+pub view Tray(scene: Scene) {
   <div class="tray" tabindex="-1">
-    game = play.game
-    if what_if.is_open {
-      <Stepper/>
-    } else if game.is_over() {
-      <Encore/>
-    } else if game.is_cutting() {
-      note = tried.note_on(:pass)
-      <TrayButton
-        aria-label={note.map(it => "Cut nothing, tried: {worth(it)}")}
-        disabled={not play.is_persons_turn}
-        on.press={turns.make(:pass)}
-      >
-        "Cut nothing"
-        if note is some(it) { <CaptionedMark note={it}/> }
-      </TrayButton>
-    } else {
-      for arrow in game.jukebox.arrows_from(game.current()) key (arrow.from, arrow.to) {
-        <TitleStrip game={game} arrow={arrow}/>
+    match scene.phase {
+      :cutting => <PassButton scene={scene}/>
+      :picking => {
+        game = scene.game
+        for arrow in game.jukebox.arrows_from(game.current()) key (arrow.from, arrow.to) {
+          <TitleStrip scene={scene} arrow={arrow}/>
+        }
       }
+      :won(winner) => <Encore winner={winner}/>
+      :what_if(_, count) => <Stepper count={count}/>
     }
   </div>
 }
@@ -47,16 +35,29 @@ view TrayButton(children: view(), on.press: Press, ...button) {
   </button>
 }
 
-view TitleStrip(game: Game, arrow: Arrow) {
-  live record = game.jukebox.records[arrow.to]
-  live next = game.after(:follow(arrow))
+view PassButton(scene: Scene) {
+  live note = scene.note_on(:pass)
+
+  <TrayButton
+    aria-label={@note.map(tried => "Cut nothing, tried: {worth(tried)}")}
+    disabled={not scene.is_persons_turn}
+    on.press={turns.make(:pass)}
+  >
+    "Cut nothing"
+    if @note is some(tried) { <CaptionedMark note={tried}/> }
+  </TrayButton>
+}
+
+view TitleStrip(scene: Scene, arrow: Arrow) {
+  live record = scene.game.jukebox.records[arrow.to]
+  live next = scene.game.after(:follow(arrow))
 
   <TrayButton
     class="plain strip {tone(@record.mood)}"
-    disabled={not play.is_persons_turn}
+    disabled={not scene.is_persons_turn}
     on.press={turns.make(:follow(arrow))}
   >
-    <strong>"{title(game, arrow.to)} {signed(@record.mood)}"</strong>
+    <strong>"{title(scene.game, arrow.to)} {signed(@record.mood)}"</strong>
     <small>
       if @next.is_over() {
         "Ends it: the loop is {signed(@next.total())}"
@@ -67,13 +68,13 @@ view TitleStrip(game: Game, arrow: Arrow) {
   </TrayButton>
 }
 
-view Stepper() {
+view Stepper(count: Int) {
   // Moving the focus would scroll a phone away from the board, so that's only done for a key.
   fn go_back(press: Press) {
     if press == :by_key {
-      what_if.close_and_refocus()
+      stage.close_plan_and_refocus()
     } else {
-      what_if.close()
+      stage.close_plan()
       Window.scroll_into_view("jukebox")
     }
   }
@@ -85,36 +86,31 @@ view Stepper() {
     aria-label="Step through the endings"
     tabindex="-1"
   >
-    <Step label="Previous ending" places={-1}/>
-    <Step label="Next ending" places={1}/>
+    <Step label="Previous ending" places={-1} disabled={count == 1}/>
+    <Step label="Next ending" places={1} disabled={count == 1}/>
     <PauseButton/>
     <TrayButton class="primary" on.press={go_back(value)}>"Back to my game"</TrayButton>
   </div>
 }
 
 // This stays where it is, so each click of a double click takes a step.
-view Step(label: Str, places: Int) {
-  <button
-    class="icon"
-    aria-label={label}
-    disabled={what_if.endings.size == 1}
-    on.click={what_if.step(places)}
-  >
+view Step(label: Str, places: Int, ...button) {
+  <button ... class="icon" aria-label={label} on.click={stage.step(places)}>
     <Icon name={if places < 0 { icons.chevron_left } else { icons.chevron_right }}/>
   </button>
 }
 
 view PauseButton() {
-  <TrayButton on.press={medley.toggle()}>
-    <Icon name={if medley.is_playing { icons.pause } else { icons.play }}/>
+  <TrayButton on.press={stage.toggle_pause()}>
+    <Icon name={if stage.is_medley_playing { icons.pause } else { icons.play }}/>
     <span class="caption">
-      if medley.is_playing { "Pause medley" } else { "Play medley" }
+      if stage.is_medley_playing { "Pause medley" } else { "Play medley" }
     </span>
   </TrayButton>
 }
 
-view Encore() {
-  live can_move_on = not seats.is_against_page or play.game.winner() == seats.side
+view Encore(winner: Patron) {
+  live can_move_on = not seats.is_against_page or winner == seats.side
 
   if prize.earned() is some(award) {
     <p class="award"><Trophy metal={award.metal}/>"A {award.metal.name} record!"</p>

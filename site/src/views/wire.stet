@@ -2,11 +2,8 @@
 import widgets/toasts
 import ../rules/game { Game }
 import ../rules/jukebox { Arrow }
-import ../state/hints
-import ../state/play
-import ../state/tried
+import ../state/stage { Scene }
 import ../state/turns
-import ../state/what_if
 import ./layout { Pose }
 import ./mark { Mark, worth }
 import ./words { route, title }
@@ -24,38 +21,38 @@ fn was_followed(game: Game, arrow: Arrow) -> Bool {
   next == arrow.to
 }
 
-fn standing(game: Game, arrow: Arrow, is_persons_turn: Bool) -> Standing {
+fn standing(scene: Scene, arrow: Arrow) -> Standing {
+  game = scene.game
   if game.cuts.has(arrow) { return :cut }
   if was_followed(game, arrow) {
     return if game.final_loop().has(arrow.from) { :looped } else { :traveled }
   }
 
-  if is_persons_turn and game.allows(:cut(arrow)) { return :cuttable }
-  if is_persons_turn and game.allows(:follow(arrow)) { return :choice }
+  if scene.offers(:cut(arrow)) { return :cuttable }
+  if scene.offers(:follow(arrow)) { return :choice }
   if game.is_over() { :left_out } else { :idle }
 }
 
-pub view Wire(game: Game, arrow: Arrow, pose: Pose) {
-  live look = standing(game, arrow, play.is_persons_turn)
-  live is_advised =
-    not what_if.is_open and hints.advice is some(moves) and moves.any(move => move.arrow() == arrow)
-  live is_deciding = not what_if.is_open
-    and play.review is some(review)
-    and play.history.moves[review.deciding_turn].arrow() == arrow
-  live note = if @look == :cuttable { tried.note_on(:cut(arrow)) } else { none }
+pub view Wire(scene: Scene, arrow: Arrow, pose: Pose) {
+  live look = standing(scene, arrow)
+  live is_advised = scene.advice is some(moves) and moves.any(move => move.arrow() == arrow)
+  live is_deciding = scene.deciding_move?.arrow() == arrow
+  live note = scene.note_on(:cut(arrow))
+  live name = route(scene.game, arrow)
   live label = match @look {
-    :cuttable if @note is some(note) => "Cut {route(game, arrow)}, tried: {worth(note)}"
-    :cuttable => "Cut {route(game, arrow)}"
-    :cut => "{route(game, arrow)}, which is cut"
-    else => route(game, arrow)
+    :cuttable if @note is some(note) => "Cut {@name}, tried: {worth(note)}"
+    :cuttable => "Cut {@name}"
+    :cut => "{@name}, which is cut"
+    else => @name
   }
 
   fn press() {
     match @look {
       :cuttable => turns.make(:cut(arrow))
       :choice => turns.make(:follow(arrow))
-      :idle if play.can_make(:pass) =>
-        toasts.show("That’s the only way out of {title(game, arrow.from)}, so it has to stay.")
+      :idle if stage.scene.offers(:pass) => toasts.show(
+        "That’s the only way out of {title(scene.game, arrow.from)}, so it has to stay."
+      )
       else => {}
     }
   }
