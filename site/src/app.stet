@@ -41,7 +41,7 @@ claim before awards.hang(award) {
     and (award.metal == :silver or seats.current.rival == :full)
 }
 
-// Apart from a move, only a command changes the game in hand, so looking at a plan can't.
+// Only a command can take back turns, restart the game or count help against it.
 claim never uses play.rewind except [commands.run]
 claim never uses play.start_over except [commands.run]
 claim never uses play.count_help except [commands.run]

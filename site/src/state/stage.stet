@@ -29,8 +29,7 @@ pub fn Scene.note_on(self, opening: Move) -> OpeningNote? {
   @notes.first_where(note => note.opening == opening)
 }
 
-// What closing a plan goes back to: the button that opened it, and the game's medley as it was
-// left.
+// Closing a plan goes back to the button that opened it, and to the game's own pause.
 data WayBack { button_id: Text = "", was_paused: Bool = false }
 
 pub var plan: Plan? = none
